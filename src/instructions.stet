@@ -1,0 +1,132 @@
+// The instruction set and its encoding. A program is a series of eight-byte instructions, and an
+// instruction's address is its position in that series.
+//
+//   byte 0      the opcode
+//   byte 1      the destination register
+//   byte 2      the left register
+//   byte 3      the right register
+//   bytes 4-7   the immediate: a signed number, lowest byte first
+//
+// A field that an instruction doesn't use has to be zero.
+
+must not panic
+
+pub const instruction_size = 8
+pub const register_count = 16
+
+pub type Register = u8 where it < register_count
+
+// What an operand names. A `value` is the right register plus the immediate. Since r0 is always
+// zero, that covers a plain number and a plain register, with no mode to decode.
+pub type Operand = destination | left | right | value | target
+
+pub table Op    | code: u8 | mnemonic: Str | ticks: u8 | operands: [Operand] {
+  halt          | 0x00     | "halt"        | 1         | []
+  set           | 0x01     | "set"         | 1         | [:destination, :value]
+  add           | 0x02     | "add"         | 1         | [:destination, :left, :value]
+  subtract      | 0x03     | "sub"         | 1         | [:destination, :left, :value]
+  multiply      | 0x04     | "mul"         | 4         | [:destination, :left, :value]
+  bit_and       | 0x05     | "and"         | 1         | [:destination, :left, :value]
+  bit_or        | 0x06     | "or"          | 1         | [:destination, :left, :value]
+  bit_xor       | 0x07     | "xor"         | 1         | [:destination, :left, :value]
+  shift_left    | 0x08     | "shl"         | 1         | [:destination, :left, :value]
+  shift_right   | 0x09     | "shr"         | 1         | [:destination, :left, :value]
+  jump          | 0x10     | "jump"        | 1         | [:target]
+  if_equal      | 0x11     | "beq"         | 1         | [:left, :right, :target]
+  if_not_equal  | 0x12     | "bne"         | 1         | [:left, :right, :target]
+  if_less       | 0x13     | "blt"         | 1         | [:left, :right, :target]
+  if_not_less   | 0x14     | "bge"         | 1         | [:left, :right, :target]
+  wait          | 0x20     | "wait"        | 1         | [:value]
+  pulse         | 0x21     | "pulse"       | 1         | [:left, :value]
+  measure       | 0x22     | "measure"     | 1         | [:destination, :value]
+  set_frequency | 0x23     | "freq"        | 1         | [:value]
+  set_phase     | 0x24     | "phase"       | 1         | [:value]
+  rotate        | 0x25     | "rotate"      | 1         | [:value]
+}
+
+pub data Instruction {
+  op: Op,
+  destination: Register = 0,
+  left: Register = 0,
+  right: Register = 0,
+  immediate: i32 = 0,
+}
+
+pub table Flaw   | message: Str {
+  incomplete     | "the file ends partway through it"
+  unknown_opcode | "its opcode is unknown"
+  bad_register   | "it names a register above r15"
+  unused_field   | "a field that it doesn't use isn't zero"
+  bad_target     | "it jumps outside the program"
+}
+
+pub data BadInstruction { address: Size, flaw: Flaw }
+
+pub fn encode(program: [Instruction]) -> List<u8> {
+  var bytes = List<u8>()
+  for instruction in program {
+    bytes.extend([
+      instruction.op.code,
+      instruction.destination,
+      instruction.left,
+      instruction.right,
+    ])
+    bytes.put_le32(u32.wrap(instruction.immediate))
+  }
+
+  bytes
+}
+
+// Checks the whole program, so that a flaw on a rare path is found before anything plays.
+pub fn decode(bytes: [u8]) -> List<Instruction> fails BadInstruction {
+  count = bytes.size / instruction_size
+  if bytes.size % instruction_size != 0 {
+    fail BadInstruction { address: count, flaw: :incomplete }
+  }
+
+  var program = List<Instruction>()
+  for address in 0..count {
+    start = address * instruction_size
+    instruction = decode_one(bytes[start..start + instruction_size], count) catch flaw {
+      fail BadInstruction { address, flaw }
+    }
+
+    program.push(instruction)
+  }
+
+  program
+}
+
+fn decode_one(bytes: [u8], program_size: Size) -> Instruction fails Flaw {
+  require bytes.size == instruction_size
+
+  instruction = Instruction {
+    op: Op.all.first_where(op => op.code == bytes[0]) else fail :unknown_opcode,
+    destination: Register.of(bytes[1]) else fail :bad_register,
+    left: Register.of(bytes[2]) else fail :bad_register,
+    right: Register.of(bytes[3]) else fail :bad_register,
+    immediate: i32.wrap(bytes.load_le32(4)),
+  }
+
+  if instruction != instruction.without_unused_fields() { fail :unused_field }
+  if instruction.op.operands.has(:target) and not (0 <= instruction.immediate < program_size) {
+    fail :bad_target
+  }
+
+  instruction
+}
+
+pub fn Instruction.without_unused_fields(self) -> Instruction {
+  var used = Instruction { op: @op }
+  for operand in @op.operands {
+    match operand {
+      :destination => used.destination = @destination
+      :left => used.left = @left
+      :right => used.right = @right
+      :value => (used.right, used.immediate) = (@right, @immediate)
+      :target => used.immediate = @immediate
+    }
+  }
+
+  used
+}

@@ -1,0 +1,48 @@
+const halt_bytes: List<u8> = [0, 0, 0, 0, 0, 0, 0, 0]
+
+test "the encoding, worked by hand" {
+  program = [
+    Instruction { op: :add, destination: 1, left: 2, right: 15, immediate: -2 },
+    Instruction { op: :pulse, left: 3, immediate: 0x1234 },
+  ]
+
+  bytes: List<u8> = [0x02, 1, 2, 15, 0xfe, 0xff, 0xff, 0xff, 0x21, 0, 3, 0, 0x34, 0x12, 0, 0]
+  expect encode(program) == bytes
+  expect decode(bytes) == program
+}
+
+test "decoding undoes encoding" (drawn: List<Instruction>) {
+  var program = drawn.map(instruction => instruction.without_unused_fields())
+  for edit instruction in program {
+    if instruction.op.operands.has(:target) {
+      instruction.immediate = i32(Int(instruction.immediate).floor_mod(drawn.size))
+    }
+  }
+
+  expect decode(encode(program)) == program
+}
+
+// Returns what's wrong with a program that has a halt and then these bytes.
+fn flaw_after_halt(bytes: [u8]) -> Flaw? {
+  _ = decode(halt_bytes + bytes) catch bad {
+    expect bad.address == 1
+    return bad.flaw
+  }
+
+  none
+}
+
+test flaw_after_halt {
+  [0x20, 0, 0, 0, 0, 0, 0]                => :incomplete
+  [0x0a, 0, 0, 0, 0, 0, 0, 0]             => :unknown_opcode
+  [0x02, 16, 0, 0, 0, 0, 0, 0]            => :bad_register
+  [0x02, 0, 16, 0, 0, 0, 0, 0]            => :bad_register
+  [0x02, 0, 0, 16, 0, 0, 0, 0]            => :bad_register
+  [0x00, 0, 0, 0, 0, 0, 0, 1]             => :unused_field
+  [0x01, 1, 1, 0, 0, 0, 0, 0]             => :unused_field
+  [0x10, 0, 0, 1, 0, 0, 0, 0]             => :unused_field
+  [0x21, 1, 0, 0, 9, 0, 0, 0]             => :unused_field
+  [0x10, 0, 0, 0, 1, 0, 0, 0]             => none
+  [0x10, 0, 0, 0, 2, 0, 0, 0]             => :bad_target
+  [0x11, 0, 1, 2, 0xff, 0xff, 0xff, 0xff] => :bad_target
+}
