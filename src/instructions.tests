@@ -1,3 +1,5 @@
+import ./helpers { well_formed }
+
 const halt_bytes: List<u8> = [0, 0, 0, 0, 0, 0, 0, 0]
 
 test "the encoding, worked by hand" {
@@ -12,13 +14,7 @@ test "the encoding, worked by hand" {
 }
 
 test "decoding undoes encoding" (drawn: List<Instruction>) {
-  var program = drawn.map(instruction => instruction.without_unused_fields())
-  for edit instruction in program {
-    if instruction.op.operands.has(:target) {
-      instruction.immediate = i32(Int(instruction.immediate).floor_mod(drawn.size))
-    }
-  }
-
+  program = well_formed(drawn)
   expect decode(encode(program)) == program
 }
 

@@ -1,0 +1,135 @@
+// Turns text into instructions, and back. Each part of a line is optional:
+//
+//   again:  pulse r1, r2+20  # a comment
+
+must not panic
+
+import ./instructions { Instruction, Op, Register }
+
+pub table Mistake  | message: Str {
+  unknown_mnemonic | "there's no such instruction"
+  operand_count    | "the instruction has the wrong number of operands"
+  bad_register     | "expected a register from r0 to r15"
+  bad_number       | "expected a number that fits in 32 bits"
+  bad_label        | "a label has letters, digits and underscores, and can't begin with a digit"
+  repeated_label   | "the label is already in use"
+  bad_target       | "the target isn't the label or address of an instruction"
+}
+
+pub data BadLine { line_number: Int, mistake: Mistake }
+
+// An instruction that hasn't been parsed yet, since it may name a label that comes later.
+data Statement { line_number: Int, text: Str }
+
+pub fn assemble(source: Str) -> List<Instruction> fails BadLine {
+  var labels = Map<Text, Size>(), statements = List<Statement>()
+  for index, line in source.lines() {
+    line_number = index + 1
+    var text = line.cut('#').0.trim()
+    if text.cut(':') is (label, some(rest)) {
+      if not is_label(label) { fail BadLine { line_number, mistake: :bad_label } }
+      if labels.has(label) { fail BadLine { line_number, mistake: :repeated_label } }
+      labels[label] = statements.size
+      text = rest.trim()
+    }
+
+    if not text.is_empty() { statements.push(Statement { line_number, text }) }
+  }
+
+  statements.map(statement => {
+    parse_instruction(statement.text, labels, statements.size) catch mistake {
+      fail BadLine { line_number: statement.line_number, mistake }
+    }
+  })
+}
+
+fn is_label(word: Str) -> Bool {
+  word.get(0) is some(first)
+    and not first.is_digit()
+    and word.bytes.all(byte => byte.is_letter() or byte.is_digit() or byte == '_')
+}
+
+const blanks = ascii_set(" \t")
+const signs = ascii_set("+-")
+
+fn parse_instruction(text: Str, labels: Map<Text, Size>, program_size: Size) -> Instruction
+    fails Mistake {
+  (mnemonic, rest) = text.cut_in(blanks)
+  op = Op.all.first_where(op => op.mnemonic == mnemonic) else fail :unknown_mnemonic
+  words = if rest is some(list) { list.split(',').map(word => word.trim()) } else { [] }
+  if words.size != op.operands.size { fail :operand_count }
+
+  var instruction = Instruction { op }
+  for index, operand in op.operands {
+    word = words[index]
+    match operand {
+      :destination => instruction.destination = parse_register(word)
+      :left => instruction.left = parse_register(word)
+      :right => instruction.right = parse_register(word)
+      :value => (instruction.right, instruction.immediate) = parse_value(word)
+      :target => {
+        address = labels.get(word) else word.parse_digits(10) else fail :bad_target
+        if address >= program_size { fail :bad_target }
+        instruction.immediate = i32.of(address) else fail :bad_target
+      }
+    }
+  }
+
+  instruction
+}
+
+fn parse_register(word: Str) -> Register fails Mistake {
+  digits = word.strip_prefix("r") else fail :bad_register
+  number = digits.parse_digits(10) else fail :bad_register
+  Register.of(number) else fail :bad_register
+}
+
+// Reads a register, a number, or both, as in r1+20.
+fn parse_value(word: Str) -> (Register, i32) fails Mistake {
+  if not word.starts_with("r") { return (0, parse_number(word)) }
+  (name, offset) = word.cut_in(signs)
+  register = parse_register(name.trim())
+  digits = offset else return (register, 0)
+  sign = if word.bytes.get(name.size) == '-' { "-" } else { "" }
+  (register, parse_number(sign + digits.trim()))
+}
+
+// A decimal number is signed. A hexadecimal one is any pattern of 32 bits, such as a phase.
+fn parse_number(word: Str) -> i32 fails Mistake {
+  magnitude = word.trim_prefix("-")
+  if magnitude.strip_prefix("0x") is some(digits) {
+    bits = u32.of(digits.parse_digits(16) else fail :bad_number) else fail :bad_number
+    return i32.wrap(if word.starts_with("-") { -Int(bits) } else { Int(bits) })
+  }
+
+  i32.of(word.to_int() else fail :bad_number) else fail :bad_number
+}
+
+// Returns source for the program, with each instruction's address in a comment.
+pub fn listing(program: [Instruction]) -> Text {
+  var text = ""
+  for address, instruction in program {
+    text.add("{disassemble(instruction).pad_end(27)} # {address}\n")
+  }
+
+  text
+}
+
+pub fn disassemble(instruction: Instruction) -> Text {
+  words = instruction.op.operands.map(operand => match operand {
+    :destination => "r{instruction.destination}"
+    :left => "r{instruction.left}"
+    :right => "r{instruction.right}"
+    :value => value_text(instruction.right, instruction.immediate)
+    :target => "{instruction.immediate}"
+  })
+
+  mnemonic = instruction.op.mnemonic
+  if words.is_empty() { mnemonic } else { "{mnemonic} {words.join(", ")}" }
+}
+
+fn value_text(register: Register, immediate: i32) -> Text {
+  if register == 0 { return "{immediate}" }
+  if immediate == 0 { return "r{register}" }
+  if immediate < 0 { "r{register}{immediate}" } else { "r{register}+{immediate}" }
+}

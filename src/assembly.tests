@@ -1,0 +1,65 @@
+import ./helpers { well_formed }
+
+test "labels, comments and blank lines" {
+  source = """
+    # A comment: not a label
+    top:
+    \tadd r1,r2 , r3 - 4  # subtract four
+
+    again: bne r1, r0, end
+      jump top
+    end:  jump 1
+    """
+
+  expect assemble(source) == [
+    Instruction { op: :add, destination: 1, left: 2, right: 3, immediate: -4 },
+    Instruction { op: :if_not_equal, left: 1, immediate: 3 },
+    Instruction { op: :jump, immediate: 0 },
+    Instruction { op: :jump, immediate: 1 },
+  ]
+}
+
+test parse_value {
+  "7"           => (0, 7)
+  "-2147483648" => (0, -2147483648)
+  "0xc0000000"  => (0, -0x40000000)
+  "-0x40000000" => (0, -0x40000000)
+  "r15"         => (15, 0)
+  "r2+0x10"     => (2, 16)
+  "r2 - 5"      => (2, -5)
+}
+
+// Returns the mistake in a program that has a labeled halt and then this line.
+fn mistake_in(line: Str) -> Mistake? {
+  _ = assemble("top: halt\n{line}") catch bad {
+    expect bad.line_number == 2
+    return bad.mistake
+  }
+
+  none
+}
+
+test mistake_in {
+  "play 1"           => :unknown_mnemonic
+  "halt 1"           => :operand_count
+  "pulse r1"         => :operand_count
+  "set r16, 1"       => :bad_register
+  "pulse 1, 20"      => :bad_register
+  "wait 2147483648"  => :bad_number
+  "wait 0x100000000" => :bad_number
+  "wait r1+"         => :bad_number
+  "wait r1--1"       => :bad_number
+  "set r1,"          => :bad_number
+  "1st: halt"        => :bad_label
+  ": halt"           => :bad_label
+  "top: halt"        => :repeated_label
+  "jump nowhere"     => :bad_target
+  "jump 2"           => :bad_target
+  "jump end\nend:"   => :bad_target
+  "jump top"         => none
+}
+
+test "a listing assembles to the same program" (drawn: List<Instruction>) {
+  program = well_formed(drawn)
+  expect assemble(listing(program)) == program
+}
