@@ -3,7 +3,7 @@
 
 must not panic
 
-pub type Tick = Int where 0 <= it
+import ./clock { Tick, last_tick }
 
 // A fraction of a turn, which has 2^32 steps. It wraps, as an angle does.
 pub type Phase = u32
@@ -15,10 +15,12 @@ pub type Oscillator {
   origin: Phase = 0,
 }
 
+pub fn Oscillator.new() -> Oscillator { Oscillator {} }
+
 pub fn Oscillator.phase_at(self, tick: Tick) -> Phase { @origin +% @frequency *% u32.wrap(tick) }
 
 pub proof fn turns_by_its_frequency(oscillator: Oscillator, tick: Tick) {
-  require tick < Int.max_value()
+  require tick < last_tick
   claim oscillator.phase_at(tick + 1) == oscillator.phase_at(tick) +% oscillator.frequency
 }
 
