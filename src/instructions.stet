@@ -44,6 +44,11 @@ pub table Op    | code: u8 | mnemonic: Str | ticks: u8 | operands: [Operand] {
   rotate        | 0x25     | "rotate"      | 1         | [:value]
 }
 
+// Whether it puts an event in the queue. A wait only moves the cursor, so it needs no slot.
+pub fn Op.is_queued(self) -> Bool {
+  self is :pulse | :measure | :set_frequency | :set_phase | :rotate
+}
+
 pub data Instruction {
   op: Op,
   destination: Register = 0,

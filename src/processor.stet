@@ -1,0 +1,91 @@
+// The integer processor. It runs one instruction at a time, as far ahead of the timeline as it can.
+// It stalls for two things: a slot in the queue, and a register that a measurement has yet to fill.
+
+must not panic
+
+import ./clock { Tick }
+import ./instructions { Instruction, Register, register_count }
+import ./timeline { Event, Request, Timeline }
+
+// What a jump, or a branch that's taken, costs on top of its own ticks.
+const jump_ticks = 2
+
+// A wait was negative, or a pulse or a measurement was shorter than one tick.
+pub data BadLength { ticks: i32 }
+
+pub type Processor {
+  pub readonly address: Int = 0,  // The next instruction's, or after a failure, the failed one's.
+  pub readonly now: Tick = 0,
+  pub readonly timeline: Timeline = Timeline(),
+
+  // A measurement's result is stored as soon as it's queued, but can't be read until `ready_at`.
+  registers: [i32; register_count] = [0; register_count],
+  ready_at: [Tick; register_count] = [0; register_count],
+}
+  claim @registers[0] == 0 and @ready_at[0] == 0
+
+pub fn Processor.new() -> Processor { Processor {} }
+
+// Runs the instruction, and returns the event that it queued, if any. A measurement gets its result
+// from `next_result`.
+pub inline fn Processor.execute<E>(
+  edit self,
+  instruction: Instruction,
+  next_result: fn() -> i32 fails E,
+) -> Event? {
+  require @address < Int.max_value()
+
+  Instruction { op, destination, left, right, immediate } = instruction
+
+  // A field that isn't used names r0, which is always ready.
+  var start = max(@now, max(@ready_at[left], @ready_at[right]))
+  if op.is_queued() { start = max(start, @timeline.queue.room_at()) }
+  @now = clock.after(start, op.ticks)
+
+  a = @registers[left]
+  b = @registers[right]
+  value = b +% immediate
+  var event: Event? = none, jumps = false
+  match op {
+    :halt => {}
+    :set => @write(destination, value)
+    :add => @write(destination, a +% value)
+    :subtract => @write(destination, a -% value)
+    :multiply => @write(destination, a *% value)
+    :bit_and => @write(destination, a & value)
+    :bit_or => @write(destination, a | value)
+    :bit_xor => @write(destination, a ^ value)
+    :shift_left => @write(destination, i32.wrap(u32.wrap(a) <<% (value & 31)))
+    :shift_right => @write(destination, i32.wrap(u32.wrap(a) >> (value & 31)))
+    :jump => jumps = true
+    :if_equal => jumps = a == b
+    :if_not_equal => jumps = a != b
+    :if_less => jumps = a < b
+    :if_not_less => jumps = a >= b
+    :wait => @timeline.wait(length_of(value, shortest: 0))
+    :pulse => event = @timeline.submit(:pulse(a, length_of(value, shortest: 1)), @now)
+    :measure => {
+      event = @timeline.submit(:measure(length_of(value, shortest: 1)), @now)
+      @write(destination, next_result(), ready_at: @timeline.cursor)
+    }
+    :set_frequency => event = @timeline.submit(:set_frequency(u32.wrap(value)), @now)
+    :set_phase => event = @timeline.submit(:set_phase(u32.wrap(value)), @now)
+    :rotate => event = @timeline.submit(:rotate(u32.wrap(value)), @now)
+  }
+
+  if jumps { @now = clock.after(@now, jump_ticks) }
+  @address = if jumps { immediate } else { @address + 1 }
+  event
+}
+
+// Replacing a result that's still on its way doesn't stall, and the result is dropped.
+fn Processor.write(edit self, register: Register, value: i32, ready_at: Tick = 0) {
+  if register == 0 { return }
+  @registers[register] = value
+  @ready_at[register] = ready_at
+}
+
+fn length_of(value: i32, shortest: u8) -> u32 fails BadLength {
+  if value < shortest { fail BadLength { ticks: value } }
+  u32(value)
+}
