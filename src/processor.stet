@@ -35,6 +35,35 @@ pub inline fn Processor.execute<E>(
 ) -> Event? {
   require @address < Int.max_value()
 
+  // An instruction for the timeline is never dropped or moved. It plays where the program had put
+  // the cursor, which the processor hadn't passed by the time that it was queued.
+  claim if succeeds { (result is not none) == instruction.op.is_queued() }
+  claim if succeeds and result is some(event) {
+    event.tick == old @timeline.cursor and event.arrival == @now and @now <= event.tick
+  }
+
+  // A failure leaves the address at the instruction that caused it.
+  claim if fails { @address == old @address }
+
+  // Nothing reads a register, whether to branch or to compute, before it's ready.
+  claim if succeeds {
+    @now > (old @ready_at)[instruction.left] and @now > (old @ready_at)[instruction.right]
+  }
+
+  // A measurement's register is ready when the measurement ends, and no other instruction can bring
+  // that forward, except by replacing the result.
+  claim if succeeds and instruction.op is :measure and instruction.destination != 0 {
+    result is some(event)
+      and @ready_at[instruction.destination] == event.tick + event.request.length()
+  }
+
+  claim every register in 0..register_count {
+    if register != instruction.destination {
+      @registers[register] == (old @registers)[register]
+        and @ready_at[register] == (old @ready_at)[register]
+    }
+  }
+
   Instruction { op, destination, left, right, immediate } = instruction
 
   // A field that isn't used names r0, which is always ready.
@@ -88,4 +117,30 @@ fn Processor.write(edit self, register: Register, value: i32, ready_at: Tick = 0
 fn length_of(value: i32, shortest: u8) -> u32 fails BadLength {
   if value < shortest { fail BadLength { ticks: value } }
   u32(value)
+}
+
+// Two processors that differ only in how they've stalled: in their clocks, in when their registers
+// are ready, and in what their queues hold.
+spec fn agree(a: Processor, b: Processor) -> Bool {
+  a.address == b.address
+    and a.registers == b.registers
+    and a.timeline.cursor == b.timeline.cursor
+    and a.timeline.oscillator == b.timeline.oscillator
+}
+
+// Two such processors play the same event, on the same tick and with the same phase, and then still
+// agree. So a stall can stop a run, but can't change what it plays. Only the prover uses this.
+pub fn stalls_change_nothing(
+  edit a: Processor,
+  edit b: Processor,
+  instruction: Instruction,
+  measured: i32,
+) -> Bool {
+  require a.address < Int.max_value(), b.address < Int.max_value()
+  claim if succeeds and agree(old a, old b) { result and agree(a, b) }
+
+  first = a.execute(instruction, () => measured)
+  second = b.execute(instruction, () => measured)
+  first.map(event => (event.request, event.tick, event.phase))
+    == second.map(event => (event.request, event.tick, event.phase))
 }
