@@ -1,0 +1,74 @@
+// The scripted measurement results: signed decimal numbers between blanks, with comments from # to
+// the end of a line. They're read a byte at a time as they're needed, so neither a long script nor
+// a long line takes more memory, and a pipe can supply them for ever.
+
+must only panic explicitly
+
+import io
+
+// The script has something that isn't a number, or one that doesn't fit in 32 bits.
+pub data BadResult { line_number: Int }
+
+type Magnitude = Int where 0 <= it <= 1 << 31
+type State = between | comment | minus | digits(is_negative: Bool, magnitude: Magnitude)
+type Scanner { state: State = :between, line_number: Int = 1 }
+
+// Takes the next byte, and returns the number that it ends, if any.
+fn Scanner.feed(edit self, byte: u8) -> i32? fails BadResult {
+  if @state is :comment and byte != '\n' { return none }
+
+  if byte.is_space() or byte == '#' {
+    number = @finish()
+    if byte == '#' { @state = :comment }
+    if byte == '\n' { @line_number += 1 }
+    return number
+  }
+
+  if byte == '-' and @state is :between {
+    @state = :minus
+    return none
+  }
+
+  digit = byte.to_digit(10) else fail @bad_result()
+  (is_negative, so_far) = match @state {
+    :digits(negative, magnitude) => (negative, magnitude)
+    else => (@state is :minus, 0)
+  }
+
+  @state = :digits(is_negative, Magnitude.of(so_far * 10 + digit) else fail @bad_result())
+  none
+}
+
+// Ends the number that's being read, if there is one.
+fn Scanner.finish(edit self) -> i32? fails BadResult {
+  match replace(edit @state, :between) {
+    :between | :comment => none
+    :minus => fail @bad_result()
+    :digits(is_negative, magnitude) => {
+      i32.of(if is_negative { -magnitude } else { magnitude }) else fail @bad_result()
+    }
+  }
+}
+
+fn Scanner.bad_result(self) -> BadResult { BadResult { line_number: @line_number } }
+
+pub type Script { reader: io.Reader, scanner: Scanner }
+
+pub fn Script.new(take reader: io.Reader) -> Script { Script { reader, scanner: Scanner {} } }
+
+// Returns none once the script has run out.
+pub fn Script.next(edit self) -> i32? {
+  while @reader.fill(1) > 0 {
+    var number: i32? = none, used = 0
+    for index, byte in @reader.buffered() {
+      number = @scanner.feed(byte)
+      used = index + 1
+      if number is not none { break }
+    }
+
+    @reader.skip(used)
+    if number is not none { return number }
+  }
+
+  @scanner.finish()
+}
