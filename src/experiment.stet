@@ -1,0 +1,55 @@
+// Runs a program from its first instruction until it halts or has to stop.
+
+must only panic explicitly
+
+import ./clock { OutOfTime }
+import ./instructions { Instruction }
+import ./processor { BadLength, Processor }
+import ./summary { Summary }
+import ./timeline { Event, Late }
+
+pub type Stop = late(Late) | bad_length(i32) | out_of_time | no_result | no_halt | step_limit
+
+pub data Outcome {
+  summary: Summary,
+  stop: Stop?,   // It's none if the program halted.
+  address: Int,  // Where the program halted or stopped.
+}
+
+data NoResult {}
+
+// Calls `play` with each event, in order, and the address of the instruction that queued it.
+// `next_result` gives the result of each measurement, or none if there are no more.
+pub fn run<E>(
+  program: [Instruction],
+  max_steps: Size?,
+  next_result: fn() -> i32? fails E,
+  play: fn(Int, Event) fails E,
+) -> Outcome fails E {
+  var processor = Processor(), summary = Summary(), steps = 0
+  loop {
+    address = processor.address
+    instruction = program.get(address) else return Outcome { summary, stop: :no_halt, address }
+    if steps == max_steps { return Outcome { summary, stop: :step_limit, address } }
+    if instruction.op is :halt { return Outcome { summary, stop: none, address } }
+    steps += 1
+
+    queued = processor.execute(instruction, () => next_result() else fail NoResult {}) catch e {
+      stop: Stop = match e {
+        Late(late) => :late(late)
+        BadLength(bad) => :bad_length(bad.ticks)
+        OutOfTime(_) => :out_of_time
+        NoResult(_) => :no_result
+        else => fail e
+      }
+
+      if stop is :late(late) { summary.add_late(address, late) }
+      return Outcome { summary, stop, address }
+    }
+
+    if queued is some(event) {
+      summary.add(address, event)
+      play(address, event)
+    }
+  }
+}

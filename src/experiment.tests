@@ -1,0 +1,65 @@
+import ./assembly
+import ./summary { Margin }
+
+// Returns the outcome, and the tick of each event.
+fn run_source(source: Str, results: [i32] = [], max_steps: Size? = none) -> (Outcome, List<Int>) {
+  var used = 0, ticks = List<Int>()
+  outcome = run(
+    assembly.assemble(source.replace(";", "\n")),
+    max_steps,
+    () => {
+      used += 1
+      results.get(used - 1)
+    },
+    (_, event) => ticks.push(event.tick),
+  )
+
+  (outcome, ticks)
+}
+
+// Each pass takes the processor 5 ticks, and the timeline `length`.
+fn pulse_train(length: Int) -> Text {
+  "wait 10; set r1, 100; again: pulse r0, {length}; sub r1, r1, 1; bne r1, r0, again; halt"
+}
+
+test "a loop that just keeps up" {
+  (outcome, ticks) = run_source(pulse_train(5))
+  expect ticks == List.filled_by(100, i => 10 + 5 * i)
+  expect outcome.stop is none and outcome.summary.pulses == 100
+  expect outcome.summary.smallest == Margin { ticks: 7, address: 2, tick: 10 }
+}
+
+test "a loop that's a tick too slow uses up its head start" {
+  (outcome, ticks) = run_source(pulse_train(4))
+  expect ticks == List.filled_by(8, i => 10 + 4 * i)
+  expect outcome.stop == :late(Late { tick: 42, arrival: 43 }) and outcome.address == 2
+  expect outcome.summary.smallest == Margin { ticks: -1, address: 2, tick: 42 }
+}
+
+test "no head start lets nine events share a tick" {
+  (outcome, ticks) = run_source("wait 1000000; again: rotate 1; jump again")
+  expect ticks.size == 8
+  expect outcome.stop == :late(Late { tick: 1000000, arrival: 1000001 })
+}
+
+test "a branch follows the scripted results" {
+  source = "again: wait 10; measure r1, 20; beq r1, r0, again; halt"
+  (outcome, ticks) = run_source(source, [0, 0, 1, 0])
+  expect ticks == [10, 40, 70] and outcome.stop is none and outcome.summary.measurements == 3
+  expect outcome.summary.smallest == Margin { ticks: 5, address: 1, tick: 40 }
+}
+
+fn stop_of(source: Str) -> (Stop?, Int) {
+  (outcome, _) = run_source(source, max_steps: 3)
+  (outcome.stop, outcome.address)
+}
+
+test stop_of {
+  "wait 1; wait 1; halt"         => (none, 2)
+  "wait 1; wait 1; wait 1; halt" => (:step_limit, 3)
+  ""                             => (:no_halt, 0)
+  "wait 1"                       => (:no_halt, 1)
+  "wait 1; wait -2"              => (:bad_length(-2), 1)
+  "wait 5; measure r1, 1"        => (:no_result, 1)
+  "wait 1; measure r1, 1"        => (:late(Late { tick: 1, arrival: 2 }), 1)
+}
