@@ -1,19 +1,34 @@
 // The command line: reads the files, and turns each failure into a message and an exit code.
 
+must only panic explicitly
+
 import cli
 import io
 import system
 import ./assembly
+import ./experiment
 import ./instructions { Instruction }
+import ./report
+import ./script { BadResult, Script }
 
 // Emulates a laboratory pulse sequencer.
 type Command =
-  | assemble(source: cli.File)  // write a program's bytes to standard output
-  | list(program: cli.File)     // print a program's bytes as text, with their addresses
+  | run(program: cli.File, RunOptions)  // print a program's schedule and smallest margin
+  | assemble(source: cli.File)          // write a program's bytes to standard output
+  | list(program: cli.File)             // print a program's bytes as text, with their addresses
+
+data RunOptions {
+  results: cli.FileOrDash?,  // the measurement results, in order, or - for standard input
+  summary: Bool,             // leave out the schedule
+  max_steps: Size?,          // stop after this many instructions
+}
 
 Command is cli.Cli
+RunOptions is cli.Cli { results as "--results FILE", max_steps as "--max-steps N" }
 
+const late_code: u8 = 1
 const bad_input_code: u8 = 2
+const stopped_code: u8 = 3
 
 data Failure { exit_code: u8, message: Text }
 
@@ -40,8 +55,35 @@ fn list(file: cli.File) {
   io.with_stdout(add => add(assembly.listing(program)))
 }
 
+fn run(file: cli.File, options: RunOptions) {
+  program = read_program(file)
+  var results: Script? = none
+  if options.results is some(named) { results = Script(io.reader_or_stdin(named.path())) }
+
+  io.with_stdout(add => {
+    var line = ""
+    outcome = experiment.run(
+      program,
+      options.max_steps,
+      () => if edit results is some(script) { script.next() } else { none },
+      (address, event) => if not options.summary {
+        line.clear()
+        report.add_event(edit line, address, event)
+        add(line)
+      },
+    )
+
+    add(report.summary_text(outcome.summary))
+    if outcome.stop is some(stop) {
+      exit_code = if stop is :late(_) { late_code } else { stopped_code }
+      fail Failure { exit_code, message: report.stop_text(stop, program, outcome.address) }
+    }
+  })
+}
+
 fn perform(command: Command) {
   match command {
+    :run(program, options) => run(program, options)
     :assemble(source) => assemble(source)
     :list(program) => list(program)
   }
@@ -52,6 +94,11 @@ fn main() -> u8 {
   perform(command) catch e {
     failure = match e {
       Failure(failure) => failure
+      BadResult(bad) => {
+        bad_input(
+          "--results: line {bad.line_number}: expected a decimal number that fits in 32 bits"
+        )
+      }
       io.Error(error) => bad_input(error.unquoted())
     }
 

@@ -30,3 +30,78 @@ test "a bad file is refused, with the place of the mistake" with scenarios {
     expect run_command("list missing") == refusal("missing: no such file or folder")
   })
 }
+
+fn write_program(source: Str) {
+  write_file("program", instructions.encode(assembly.assemble(source.replace(";", "\n"))))
+}
+
+test "the schedule has every kind of event, and then the summary" with scenarios {
+  with_tool(() => {
+    write_program(
+      "wait 10; freq 0x100; set r1, -50; pulse r1, 16; rotate 0x40000000; measure r2, 8;"
+        + "phase 5; wait 4; pulse r2, 1; halt"
+    )
+
+    summary = "played: 2 pulses, 1 measurement\n"
+      + "smallest margin: 3 ticks (instruction 8, due at tick 38)\n"
+    schedule = """
+      10 freq step=0x00000100 phase=0x00000000 margin=8 instruction=1
+      10 pulse amplitude=-50 length=16 phase=0x00000000 margin=6 instruction=3
+      26 rotate angle=0x40000000 phase=0x40001000 margin=21 instruction=4
+      26 measure length=8 phase=0x40001000 margin=20 instruction=5
+      34 phase phase=0x00000005 margin=27 instruction=6
+      38 pulse amplitude=77 length=1 phase=0x00000405 margin=3 instruction=8
+      """
+
+    write_file("results", "77  # the echo\n")
+    expect run_command("run program --results results")
+      == CommandResult { stdout: "{schedule}\n{summary}" }
+    expect run_command("run program --summary --results -", input: "77")
+      == CommandResult { stdout: summary }
+  })
+}
+
+test "a late pulse is named, and everything before it has played" with scenarios {
+  with_tool(() => {
+    write_program("wait 3; pulse r0, 2; mul r1, r1, 3; pulse r1, 20; halt")
+    expect run_command("run program") == CommandResult {
+      exit_code: 1,
+      stdout: "3 pulse amplitude=0 length=2 phase=0x00000000 margin=1 instruction=1\n"
+        + "played: 1 pulse, 0 measurements\n"
+        + "smallest margin: -2 ticks (instruction 3, due at tick 5)\n",
+      stderr: "pulseq: instruction 3 (pulse r1, 20) is late: "
+        + "it was due at tick 5, but reached the queue at tick 7\n",
+    }
+  })
+}
+
+test "the other ways that a run stops" with scenarios {
+  (source, message) = each(
+    ("wait -1", "instruction 0 (wait -1) can't last for -1 ticks"),
+    ("wait 1", "the program ran off its end at instruction 1, with no halt"),
+    ("jump 0", "--max-steps ran out before instruction 0 (jump 0)"),
+    (
+      "wait 9; measure r1, 5",
+      "instruction 1 (measure r1, 5) needs a measurement result, and --results has none for it",
+    ),
+  )
+
+  with_tool(() => {
+    write_program(source)
+    expect run_command("run program --max-steps 100") == CommandResult {
+      exit_code: 3,
+      stdout: "played: 0 pulses, 0 measurements\nsmallest margin: none\n",
+      stderr: "pulseq: {message}\n",
+    }
+  })
+}
+
+test "a bad script is refused" with scenarios {
+  with_tool(() => {
+    write_program("wait 9; measure r1, 5; halt")
+    expect run_command("run program --results -", input: "\nyes\n")
+      == refusal("--results: line 2: expected a decimal number that fits in 32 bits")
+    expect run_command("run program --results missing")
+      == refusal("missing: no such file or folder")
+  })
+}

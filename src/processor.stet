@@ -1,7 +1,7 @@
 // The integer processor. It runs one instruction at a time, as far ahead of the timeline as it can.
 // It stalls for two things: a slot in the queue, and a register that a measurement has yet to fill.
 
-must not panic
+must only panic explicitly
 
 import ./clock { Tick }
 import ./instructions { Instruction, Register, register_count }

@@ -1,0 +1,46 @@
+// The words of the schedule, the summary and the reasons for stopping.
+
+import ./assembly
+import ./experiment { Stop }
+import ./instructions { Instruction }
+import ./summary { Summary }
+import ./timeline { Event }
+
+// Appends one line of the schedule.
+pub fn add_event(edit out: Text, address: Int, event: Event) {
+  out.add("{event.tick} ")
+  match event.request {
+    :pulse(amplitude, length) => out.add("pulse amplitude={amplitude} length={length}")
+    :measure(length) => out.add("measure length={length}")
+    :set_frequency(frequency) => out.add("freq step=0x{frequency.hex(8)}")
+    :set_phase(_) => out.add("phase")
+    :rotate(angle) => out.add("rotate angle=0x{angle.hex(8)}")
+  }
+
+  out.add(" phase=0x{event.phase.hex(8)} margin={event.margin()} instruction={address}\n")
+}
+
+pub fn summary_text(summary: Summary) -> Text {
+  counts = "{summary.pulses.with_noun("pulse")}, {summary.measurements.with_noun("measurement")}"
+  margin = summary.smallest else return "played: {counts}\nsmallest margin: none\n"
+  place = "instruction {margin.address}, due at tick {margin.tick}"
+  "played: {counts}\nsmallest margin: {margin.ticks.with_noun("tick")} ({place})\n"
+}
+
+pub fn stop_text(stop: Stop, program: [Instruction], address: Int) -> Text {
+  var name = "instruction {address}"
+  if program.get(address) is some(instruction) {
+    name.add(" ({assembly.disassemble(instruction)})")
+  }
+
+  match stop {
+    :late(late) => {
+      "{name} is late: it was due at tick {late.tick}, but reached the queue at tick {late.arrival}"
+    }
+    :bad_length(ticks) => "{name} can't last for {Int(ticks).with_noun("tick")}"
+    :out_of_time => "{name} goes past the clock's last tick"
+    :no_result => "{name} needs a measurement result, and --results has none for it"
+    :no_halt => "the program ran off its end at {name}, with no halt"
+    :step_limit => "--max-steps ran out before {name}"
+  }
+}
