@@ -18,7 +18,7 @@ type Command =
   | list(program: cli.File)             // print a program's bytes as text, with their addresses
 
 data RunOptions {
-  results: cli.FileOrDash?,  // the measurement results, in order, or - for standard input
+  results: cli.FileOrDash?,  // the measurement results, in order
   summary: Bool,             // leave out the schedule
   max_steps: Size?,          // stop after this many instructions
 }

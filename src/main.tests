@@ -1,5 +1,5 @@
 // These tests run the real main on a simulated machine.
-import server/scenarios { CommandResult, run_command, write_file }
+import server/scenarios { CommandResult, read_file, run_command, write_file }
 
 fn with_tool(scene: fn()) { scenarios.run(main, autostart: false, scene) }
 
@@ -103,5 +103,22 @@ test "a bad script is refused" with scenarios {
       == refusal("--results: line 2: expected a decimal number that fits in 32 bits")
     expect run_command("run program --results missing")
       == refusal("missing: no such file or folder")
+  })
+}
+
+const examples = embed "../examples/"
+
+test "the examples end as README.md says" with scenarios {
+  (name, exit_code, margin) = each(
+    ("echo", 0, "44 ticks (instruction 5, due at tick 50)"),
+    ("feedback", 0, "3 ticks (instruction 3, due at tick 128)"),
+    ("too_fast", 1, "-2 ticks (instruction 3, due at tick 50)"),
+  )
+
+  with_tool(() => {
+    for (file, bytes) in examples { write_file(file, bytes) }
+    write_program(read_file("{name}.seq") else panic("no such example"))
+    result = run_command("run program --results feedback.results")
+    expect result.exit_code == exit_code and result.stdout.ends_with("smallest margin: {margin}\n")
   })
 }

@@ -1,0 +1,2 @@
+# The response to each pulse
+12 57 104

@@ -1,0 +1,51 @@
+#!/bin/sh
+# Runs the built program, $PROGRAM, at sizes that the simulated tests don't reach.
+set -eu
+
+# Assembles standard input, and runs it with these options. Checks that it exits with code $1.
+run_source() {
+  expected_code=$1
+  shift
+  cat > source
+  "$PROGRAM" assemble source > program
+  code=0
+  yes 1 | "$PROGRAM" run program --results - "$@" > out 2> err || code=$?
+  [ "$code" = "$expected_code" ] || { echo "exit code $code: $(cat err)"; exit 1; }
+}
+
+expect_line() {
+  grep -qxF -- "$2" "$1" || { echo "expected '$2' in $1, but got: $(tail -n 5 "$1")"; exit 1; }
+}
+
+# Ten million repetitions, each of which waits for a result from an endless pipe.
+run_source 0 --summary <<END
+       wait 10
+       set r3, 10000000
+again: pulse r1, 20
+       measure r2, 30
+       wait 6
+       add r1, r1, r2
+       blt r1, r3, again
+       halt
+END
+expect_line out 'played: 10,000,000 pulses, 10,000,000 measurements'
+expect_line out 'smallest margin: 1 tick (instruction 2, due at tick 66)'
+
+# The millionth pulse is on its tick and in phase: 10 + 999,999 * 5,000 ticks, at 3 steps each.
+cat > source <<END
+       wait 10
+       freq 3
+       set r1, 1000000
+again: pulse r1, 5000
+       sub r1, r1, 1
+       bne r1, r0, again
+       halt
+END
+"$PROGRAM" assemble source > program
+"$PROGRAM" run program | tail -n 3 > out
+phase=$(printf %08x $((999999 * 5000 * 3 % 4294967296)))
+expect_line out "4999995010 pulse amplitude=1 length=5000 phase=0x$phase margin=39999 instruction=3"
+
+# Two billion of the longest waits reach the end of the clock, which stops and doesn't wrap.
+{ yes 'wait 2147483647' | head -n 1000; echo 'jump 0'; } | run_source 3 --summary
+expect_line err "pulseq: instruction 649 (wait 2147483647) goes past the clock's last tick"
