@@ -26,6 +26,15 @@ pub fn run<E>(
   next_result: fn() -> i32? fails E,
   play: fn(Int, Event) fails E,
 ) -> Outcome fails E {
+  // The run never looks safer than it was: no event had less to spare than the margin it reports.
+  claim if succeeds {
+    every Processor.execute returned queued {
+      if queued is some(event) {
+        result.summary.smallest is some(smallest) and smallest.ticks <= event.tick - event.arrival
+      }
+    }
+  }
+
   var processor = Processor(), summary = Summary(), steps = 0
   loop {
     address = processor.address
