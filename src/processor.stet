@@ -42,6 +42,21 @@ pub inline fn Processor.execute<E>(
     event.tick == old @timeline.cursor and event.arrival == @now and @now <= event.tick
   }
 
+  // The cursor moves by an event's length or a wait's, and nothing else touches the timeline.
+  claim if succeeds {
+    moved = @timeline.cursor - old @timeline.cursor
+    waited = (old @registers)[instruction.right] +% instruction.immediate
+    match result {
+      some(event) => moved == event.request.length()
+      none => {
+        moved >= 0
+          and moved == (if instruction.op is :wait { waited } else { 0 })
+          and @timeline.oscillator == old @timeline.oscillator
+          and @timeline.queue.history == old @timeline.queue.history
+      }
+    }
+  }
+
   // A failure leaves the address at the instruction that caused it.
   claim if fails { @address == old @address }
 

@@ -59,6 +59,9 @@ pub fn Timeline.submit(edit self, request: Request, arrival: Tick) -> Event fail
   // The next event can't overlap this one.
   claim if succeeds { @cursor == result.tick + request.length() }
 
+  // It takes a slot in the queue.
+  claim if succeeds { @queue.history == old @queue.history + [result.tick] }
+
   // Only a request for it changes the phase or the frequency.
   claim if succeeds {
     phase = (old @oscillator).phase_at(result.tick)
