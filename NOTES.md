@@ -21,3 +21,21 @@ whether an experiment is reported as keeping up:
 5. The margin that's reported is the smallest of the whole run.
 6. Millions of repetitions take no more memory than a few.
 7. No program or script crashes the emulator. A bad one is refused, with the place of the mistake.
+
+## Other rules
+- A wait can't be negative, and a pulse or a measurement lasts at least one tick. Otherwise the run
+  stops, so that a sweep which passes zero is noticed. The longest is 2^31 - 1 ticks.
+- A run also stops if it goes off the program's end with no `halt`, if a measurement has no result
+  left, or if a clock would reach 2^62 ticks.
+- Whatever was queued before a run stops is still played, and the summary is still printed. But a
+  mistake in the results ends the run with no summary.
+- A measurement that's late and has no result is reported as late.
+- Results are read as they're needed, so any that are left over aren't checked.
+- Writing to a register that a measurement has yet to fill doesn't stall, and drops that result.
+  `measure r0` drops its result too, but still uses one up.
+- The oscillator starts with a frequency and a phase of 0.
+- Events on the same tick take effect in the program's order. At most eight can share a tick.
+- If several events share the smallest margin, the first is named.
+- A program's bytes are all checked before it runs, even those that it would never reach.
+- `--max-steps` counts the `halt` as a step.
+- In assembly, a decimal number has to fit in a signed 32 bits, and a hexadecimal one in 32 bits.
