@@ -62,3 +62,11 @@ pub fn run<E>(
     }
   }
 }
+
+// Apart from what its two closures do, a run never touches the heap, so it can't keep anything for
+// each repetition. Only the prover uses this.
+pub fn run_allocates_nothing(program: [Instruction], max_steps: Size?, measured: i32?) -> Outcome {
+  claim never allocates
+
+  run(program, max_steps, () => measured, (_, _) => {})
+}
