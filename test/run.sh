@@ -42,9 +42,25 @@ again: pulse r1, 5000
        halt
 END
 "$PROGRAM" assemble source > program
-"$PROGRAM" run program | tail -n 3 > out
+"$PROGRAM" run program > out
 phase=$(printf %08x $((999999 * 5000 * 3 % 4294967296)))
 expect_line out "4999995010 pulse amplitude=1 length=5000 phase=0x$phase margin=39999 instruction=3"
+
+# So is each pulse before it, and none is left out or repeated. The first nine find a free slot,
+# and take the processor 5 ticks each. The rest arrive a tick after the pulse eight before starts.
+awk 'BEGIN {
+  print "10 freq step=0x00000003 phase=0x00000000 margin=8 instruction=1"
+  for (i = 0; i < 1000000; i++) {
+    tick = 10 + 5000 * i
+    phase = (15000 * i) % 4294967296
+    arrival = i <= 8 ? 4 + 5 * i : tick - 8 * 5000 + 1
+    printf "%.0f pulse amplitude=%d length=5000 phase=0x%04x%04x margin=%d instruction=3\n",
+      tick, 1000000 - i, int(phase / 65536), phase % 65536, tick - arrival
+  }
+
+  print "played: 1,000,000 pulses, 0 measurements"
+  print "smallest margin: 6 ticks (instruction 3, due at tick 10)"
+}' | cmp - out
 
 # Two billion of the longest waits reach the end of the clock, which stops and doesn't wrap.
 { yes 'wait 2147483647' | head -n 1000; echo 'jump 0'; } | run_source 3 --summary
