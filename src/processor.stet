@@ -4,7 +4,7 @@
 must only panic explicitly
 
 import ./clock { Tick }
-import ./instructions { Instruction, Register, register_count }
+import ./instructions { Instruction, Op, Register, register_count }
 import ./timeline { Event, Request, Timeline }
 
 // What a jump, or a branch that's taken, costs on top of its own ticks.
@@ -24,7 +24,17 @@ pub type Processor {
 }
   claim @registers[0] == 0 and @ready_at[0] == 0
 
-pub fn Processor.new() -> Processor { Processor {} }
+pub fn Processor.new() -> Processor {
+  // Everything starts at zero, and the queue is empty.
+  claim result.address == 0 and result.now == 0 and result.timeline.cursor == 0
+  claim result.timeline.oscillator.frequency == 0 and result.timeline.oscillator.phase_at(0) == 0
+  claim result.timeline.queue.history.size == 0
+  claim every register in 0..register_count {
+    result.registers[register] == 0 and result.ready_at[register] == 0
+  }
+
+  Processor {}
+}
 
 // Runs the instruction, and returns the event that it queued, if any. A measurement gets its result
 // from `next_result`.
@@ -35,26 +45,47 @@ pub inline fn Processor.execute<E>(
 ) -> Event? {
   require @address < Int.max_value()
 
-  // An instruction for the timeline is never dropped or moved. It plays where the program had put
-  // the cursor, which the processor hadn't passed by the time that it was queued.
-  claim if succeeds { (result is not none) == instruction.op.is_queued() }
+  spec prior = old self
+  spec x = x_of(prior, instruction)
+
+  // An instruction for the timeline is never dropped, changed or moved. It plays where the program
+  // had put the cursor, which the processor hadn't passed by the time that it was queued.
+  claim if succeeds { (result is not none) == makes_event(instruction.op) }
+  claim if succeeds and result is some(event) { asks_for(prior, instruction, event.request) }
   claim if succeeds and result is some(event) {
-    event.tick == old @timeline.cursor and event.arrival == @now and @now <= event.tick
+    event.tick == prior.timeline.cursor and event.arrival == @now and @now <= event.tick
   }
 
-  // The cursor moves by an event's length or a wait's, and nothing else touches the timeline.
+  // A wait, a pulse or a measurement moves the cursor on by x, and nothing else moves it.
   claim if succeeds {
-    moved = @timeline.cursor - old @timeline.cursor
-    waited = (old @registers)[instruction.right] +% instruction.immediate
-    match result {
-      some(event) => moved == event.request.length()
-      none => {
-        moved >= 0
-          and moved == (if instruction.op is :wait { waited } else { 0 })
-          and @timeline.oscillator == old @timeline.oscillator
-          and @timeline.queue.history == old @timeline.queue.history
-      }
+    moved = @timeline.cursor - prior.timeline.cursor
+    moved >= 0 and moved == if instruction.op is :wait | :pulse | :measure { x } else { 0 }
+  }
+
+  // Each event takes one place in the queue.
+  claim if succeeds {
+    @timeline.queue.history == match result {
+      some(event) => prior.timeline.queue.history + [event.tick]
+      none => prior.timeline.queue.history
     }
+  }
+
+  // Only `freq`, `phase` and `rotate` change the oscillator, each by its x and on its own tick. An
+  // event has the phase that follows its change.
+  claim if succeeds and instruction.op is not (:set_frequency | :set_phase | :rotate) {
+    @timeline.oscillator == prior.timeline.oscillator
+  }
+
+  claim if succeeds and result is some(event) {
+    phase = prior.timeline.oscillator.phase_at(event.tick)
+    frequency = prior.timeline.oscillator.frequency
+    event.phase == @timeline.oscillator.phase_at(event.tick)
+      and (event.phase, @timeline.oscillator.frequency) == match instruction.op {
+        :set_frequency => (phase, u32.wrap(x))
+        :set_phase => (u32.wrap(x), frequency)
+        :rotate => (phase +% u32.wrap(x), frequency)
+        else => (phase, frequency)
+      }
   }
 
   // A failure leaves the address at the instruction that caused it.
@@ -68,8 +99,7 @@ pub inline fn Processor.execute<E>(
   // A measurement's register is ready when the measurement ends, and no other instruction can bring
   // that forward, except by replacing the result.
   claim if succeeds and instruction.op is :measure and instruction.destination != 0 {
-    result is some(event)
-      and @ready_at[instruction.destination] == event.tick + event.request.length()
+    result is some(event) and @ready_at[instruction.destination] == event.tick + x
   }
 
   claim every register in 0..register_count {
@@ -132,6 +162,30 @@ fn Processor.write(edit self, register: Register, value: i32, ready_at: Tick = 0
 fn length_of(value: i32, shortest: u8) -> u32 fails BadLength {
   if value < shortest { fail BadLength { ticks: value } }
   u32(value)
+}
+
+// These are README.md's terms, for the claims. They share no helper or table with the code.
+
+spec fn x_of(processor: Processor, instruction: Instruction) -> i32 {
+  processor.registers[instruction.right] +% instruction.immediate
+}
+
+spec fn makes_event(op: Op) -> Bool {
+  op is :pulse | :measure | :set_frequency | :set_phase | :rotate
+}
+
+spec fn asks_for(processor: Processor, instruction: Instruction, request: Request) -> Bool {
+  op = instruction.op
+  x = x_of(processor, instruction)
+  match request {
+    :pulse(amplitude, length) => {
+      op is :pulse and amplitude == processor.registers[instruction.left] and length == x
+    }
+    :measure(length) => op is :measure and length == x
+    :set_frequency(frequency) => op is :set_frequency and frequency == u32.wrap(x)
+    :set_phase(phase) => op is :set_phase and phase == u32.wrap(x)
+    :rotate(angle) => op is :rotate and angle == u32.wrap(x)
+  }
 }
 
 // Two processors that differ only in how they've stalled: in their clocks, in when their registers
