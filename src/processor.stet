@@ -24,6 +24,9 @@ pub type Processor {
 }
   claim @registers[0] == 0 and @ready_at[0] == 0
 
+  // It's never more than eight events ahead of the timeline: all but the last eight have started.
+  claim every i in 0..@timeline.queue.history.size - 8 { @timeline.queue.history[i] <= @now }
+
 pub fn Processor.new() -> Processor {
   // Everything starts at zero, and the queue is empty.
   claim result.address == 0 and result.now == 0 and result.timeline.cursor == 0
@@ -47,6 +50,7 @@ pub inline fn Processor.execute<E>(
 
   spec prior = old self
   spec x = x_of(prior, instruction)
+  spec finish = earliest_start(prior, instruction) + ticks_of(prior, instruction)
 
   // An instruction for the timeline is never dropped, changed or moved. It plays where the program
   // had put the cursor, which the processor hadn't passed by the time that it was queued.
@@ -91,10 +95,21 @@ pub inline fn Processor.execute<E>(
   // A failure leaves the address at the instruction that caused it.
   claim if fails { @address == old @address }
 
-  // Nothing reads a register, whether to branch or to compute, before it's ready.
+  // Nothing that reads a register, whether to branch or to compute, begins before it's ready.
   claim if succeeds {
-    @now > (old @ready_at)[instruction.left] and @now > (old @ready_at)[instruction.right]
+    began = @now - ticks_of(prior, instruction)
+    began >= prior.ready_at[instruction.left] and began >= prior.ready_at[instruction.right]
   }
+
+  // Nothing begins to queue an event until all but seven of the others have started.
+  claim if succeeds and makes_event(instruction.op) {
+    began = @now - ticks_of(prior, instruction)
+    ticks = prior.timeline.queue.history
+    every i in 0..ticks.size - 7 { ticks[i] <= began }
+  }
+
+  // It stalls no longer than it has to, and then takes exactly its own time.
+  claim if succeeds { @now == finish }
 
   // A measurement's register is ready when the measurement ends, and no other instruction can bring
   // that forward, except by replacing the result.
@@ -186,6 +201,31 @@ spec fn asks_for(processor: Processor, instruction: Instruction, request: Reques
     :set_phase(phase) => op is :set_phase and phase == u32.wrap(x)
     :rotate(angle) => op is :rotate and angle == u32.wrap(x)
   }
+}
+
+spec fn takes_jump(processor: Processor, instruction: Instruction) -> Bool {
+  a = processor.registers[instruction.left]
+  b = processor.registers[instruction.right]
+  match instruction.op {
+    :jump => true
+    :if_equal => a == b
+    :if_not_equal => a != b
+    :if_less => a < b
+    :if_not_less => a >= b
+    else => false
+  }
+}
+
+spec fn ticks_of(processor: Processor, instruction: Instruction) -> Int {
+  if instruction.op is :multiply { 4 } else if takes_jump(processor, instruction) { 3 } else { 1 }
+}
+
+// The queue has a free slot once the eighth event from its end has started.
+spec fn earliest_start(processor: Processor, instruction: Instruction) -> Int {
+  ticks = processor.timeline.queue.history
+  slot_at = if makes_event(instruction.op) and ticks.size >= 8 { ticks[ticks.size - 8] } else { 0 }
+  inputs_at = max(processor.ready_at[instruction.left], processor.ready_at[instruction.right])
+  max(processor.now, max(slot_at, inputs_at))
 }
 
 // Two processors that differ only in how they've stalled: in their clocks, in when their registers
