@@ -3,9 +3,9 @@
 
 must only panic explicitly
 
-import ./clock { Tick }
+import ./clock { OutOfTime, Tick }
 import ./instructions { Instruction, Op, Register, register_count }
-import ./timeline { Event, Request, Timeline }
+import ./timeline { Event, Late, Request, Timeline }
 
 // What a jump, or a branch that's taken, costs on top of its own ticks.
 const jump_ticks = 2
@@ -50,6 +50,7 @@ pub inline fn Processor.execute<E>(
 
   spec prior = old self
   spec x = x_of(prior, instruction)
+  spec moved = if instruction.op is :wait | :pulse | :measure { x } else { 0 }
   spec finish = earliest_start(prior, instruction) + ticks_of(prior, instruction)
 
   // An instruction for the timeline is never dropped, changed or moved. It plays where the program
@@ -62,8 +63,7 @@ pub inline fn Processor.execute<E>(
 
   // A wait, a pulse or a measurement moves the cursor on by x, and nothing else moves it.
   claim if succeeds {
-    moved = @timeline.cursor - prior.timeline.cursor
-    moved >= 0 and moved == if instruction.op is :wait | :pulse | :measure { x } else { 0 }
+    moved >= 0 and @timeline.cursor == prior.timeline.cursor + moved
   }
 
   // Each event takes one place in the queue.
@@ -91,9 +91,6 @@ pub inline fn Processor.execute<E>(
         else => (phase, frequency)
       }
   }
-
-  // A failure leaves the address at the instruction that caused it.
-  claim if fails { @address == old @address }
 
   // Nothing that reads a register, whether to branch or to compute, begins before it's ready.
   claim if succeeds {
@@ -123,6 +120,27 @@ pub inline fn Processor.execute<E>(
         and @ready_at[register] == (old @ready_at)[register]
     }
   }
+
+  // It's called late exactly when its event, with no needless stall, would miss its tick.
+  claim (fails Late)
+    == (makes_event(instruction.op)
+      and has_valid_length(instruction.op, x)
+      and prior.timeline.cursor < finish < 1 << 62)
+  claim if fails Late(late) {
+    late.tick == prior.timeline.cursor and late.arrival == finish
+  }
+
+  // Otherwise it only fails for a bad length, the end of the clock or a measurement's result.
+  claim (fails BadLength) == (not has_valid_length(instruction.op, x) and finish < 1 << 62)
+  claim if fails BadLength(bad) { bad.ticks == x }
+  claim if fails OutOfTime(_) {
+    finish >= 1 << 62 or prior.timeline.cursor + moved >= 1 << 62
+  }
+
+  claim succeeds or fails Late or fails BadLength or fails OutOfTime or instruction.op is :measure
+
+  // A failure leaves the address at the instruction that caused it.
+  claim if fails { @address == old @address }
 
   Instruction { op, destination, left, right, immediate } = instruction
 
@@ -187,6 +205,14 @@ spec fn x_of(processor: Processor, instruction: Instruction) -> i32 {
 
 spec fn makes_event(op: Op) -> Bool {
   op is :pulse | :measure | :set_frequency | :set_phase | :rotate
+}
+
+spec fn has_valid_length(op: Op, x: i32) -> Bool {
+  match op {
+    :wait => x >= 0
+    :pulse | :measure => x >= 1
+    else => true
+  }
 }
 
 spec fn asks_for(processor: Processor, instruction: Instruction, request: Request) -> Bool {
