@@ -51,6 +51,7 @@ pub inline fn Processor.execute<E>(
   spec prior = old self
   spec x = x_of(prior, instruction)
   spec moved = if instruction.op is :wait | :pulse | :measure { x } else { 0 }
+  spec writes = instruction.op is :measure or computed(prior, instruction) is not none
   spec finish = earliest_start(prior, instruction) + ticks_of(prior, instruction)
 
   // An instruction for the timeline is never dropped, changed or moved. It plays where the program
@@ -115,10 +116,20 @@ pub inline fn Processor.execute<E>(
   }
 
   claim every register in 0..register_count {
-    if register != instruction.destination {
-      @registers[register] == (old @registers)[register]
-        and @ready_at[register] == (old @ready_at)[register]
+    if register != instruction.destination or not writes {
+      @registers[register] == prior.registers[register]
+        and @ready_at[register] == prior.ready_at[register]
     }
+  }
+
+  // It computes what README.md says, which is ready at once, and goes on to the right instruction.
+  claim if succeeds and instruction.destination != 0 and computed(prior, instruction) is some(n) {
+    @registers[instruction.destination] == n and @ready_at[instruction.destination] == 0
+  }
+
+  claim if succeeds {
+    @address
+      == if takes_jump(prior, instruction) { instruction.immediate } else { prior.address + 1 }
   }
 
   // It's called late exactly when its event, with no needless stall, would miss its tick.
@@ -229,6 +240,24 @@ spec fn asks_for(processor: Processor, instruction: Instruction, request: Reques
   }
 }
 
+spec fn computed(processor: Processor, instruction: Instruction) -> i32? {
+  a = processor.registers[instruction.left]
+  x = x_of(processor, instruction)
+  shift = Int(x).floor_mod(32)
+  match instruction.op {
+    :set => x
+    :add => i32.wrap(Int(a) + x)
+    :subtract => i32.wrap(Int(a) - x)
+    :multiply => i32.wrap(Int(a) * x)
+    :bit_and => a & x
+    :bit_or => a | x
+    :bit_xor => a ^ x
+    :shift_left => i32.wrap(Int(u32.wrap(a)) << shift)
+    :shift_right => i32.wrap(u32.wrap(a) >> shift)
+    else => none
+  }
+}
+
 spec fn takes_jump(processor: Processor, instruction: Instruction) -> Bool {
   a = processor.registers[instruction.left]
   b = processor.registers[instruction.right]
@@ -278,4 +307,18 @@ pub fn stalls_change_nothing(
   second = b.execute(instruction, () => measured)
   first.map(event => (event.request, event.tick, event.phase))
     == second.map(event => (event.request, event.tick, event.phase))
+}
+
+// A measurement's register gets the result that it was given. Only the prover uses this.
+pub fn measurement_keeps_its_result(
+  edit processor: Processor,
+  instruction: Instruction,
+  measured: i32,
+) {
+  require processor.address < Int.max_value()
+  claim if succeeds and instruction.op is :measure and instruction.destination != 0 {
+    processor.registers[instruction.destination] == measured
+  }
+
+  _ = processor.execute(instruction, () => measured)
 }
