@@ -6,7 +6,7 @@ import ./clock { OutOfTime }
 import ./instructions { Instruction }
 import ./processor { BadLength, Processor }
 import ./summary { Summary }
-import ./timeline { Event, Late }
+import ./timeline { Event, Late, Timeline }
 
 pub type Stop = late(Late) | bad_length(i32) | out_of_time | no_result | no_halt | step_limit
 
@@ -35,8 +35,61 @@ pub fn run<E>(
     }
   }
 
+  // Nor does it look less safe. Unless it was late, the margin is that of an event which it queued,
+  // and names that event's tick and instruction.
+  claim if succeeds
+      and result.stop is not some(:late(_))
+      and result.summary.smallest is some(smallest) {
+    any Processor.execute(processor, _, _) returned queued {
+      queued is some(event)
+        and smallest.ticks == event.tick - event.arrival
+        and smallest.tick == event.tick
+        and smallest.address == processor.address - 1
+    }
+  }
+
+  // Of the events that share that margin, it names the earliest.
+  claim if succeeds and result.summary.smallest is some(smallest) {
+    every Processor.execute returned queued {
+      if queued is some(event) and event.tick - event.arrival == smallest.ticks {
+        smallest.tick <= event.tick
+      }
+    }
+  }
+
+  // It stops as late exactly when an instruction was, and both the stop and the margin name that
+  // one.
+  claim if succeeds {
+    (result.stop is some(:late(_))) == (Timeline.submit failed Late(_))
+  }
+
+  claim if succeeds and result.stop is some(:late(late)) {
+    (any Timeline.submit failed Late(refusal) { refusal == late })
+      and any Processor.execute(processor, _, _) failed { processor.address == result.address }
+  }
+
+  claim if succeeds and result.stop is some(:late(late)) {
+    result.summary.smallest is some(smallest)
+      and smallest.ticks == late.tick - late.arrival
+      and smallest.tick == late.tick
+      and smallest.address == result.address
+  }
+
   var processor = Processor(), summary = Summary(), steps = 0
   loop {
+    invariant Timeline.submit never failed Late(_)
+    invariant if summary.smallest is some(smallest) {
+      smallest.ticks >= 0 and smallest.tick <= processor.timeline.cursor
+    }
+
+    invariant every Processor.execute returned queued {
+      if queued is some(event) {
+        summary.smallest is some(smallest)
+          and smallest.ticks <= event.tick - event.arrival
+          and (smallest.ticks < event.tick - event.arrival or smallest.tick <= event.tick)
+      }
+    }
+
     address = processor.address
     instruction = program.get(address) else return Outcome { summary, stop: :no_halt, address }
     if steps == max_steps { return Outcome { summary, stop: :step_limit, address } }

@@ -141,6 +141,14 @@ pub inline fn Processor.execute<E>(
     late.tick == prior.timeline.cursor and late.arrival == finish
   }
 
+  // That refusal is the timeline's. A caller's claims name it there, since they can't read the
+  // failure of a generic function.
+  claim if fails Late(late) {
+    any Timeline.submit failed Late(refusal) { refusal == late }
+  } else {
+    Timeline.submit never failed Late(_)
+  }
+
   // Otherwise it only fails for a bad length, the end of the clock or a measurement's result.
   claim (fails BadLength) == (not has_valid_length(instruction.op, x) and finish < 1 << 62)
   claim if fails BadLength(bad) { bad.ticks == x }
