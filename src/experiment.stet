@@ -34,18 +34,6 @@ pub fn run<E>(
 
   claim before Processor.execute(_, _, _) { Processor.execute never failed }
 
-  // It only plays the event that has just been queued, as it was queued, and only once.
-  claim before play_event(address, event, _) {
-    last Processor.execute(latest, _, _) returned queued
-      and queued == event
-      and address == latest.address - 1
-      and play_event.calls.size == queued_count() - 1
-  }
-
-  // It plays each one before it goes on, however it ends.
-  claim before Processor.execute(_, _, _) { play_event.calls.size == queued_count() }
-  claim if succeeds { play_event.calls.size == queued_count() }
-
   // The run never looks safer than it was: no event had less to spare than the margin it reports.
   claim if succeeds {
     every Processor.execute returned queued {
@@ -131,17 +119,9 @@ pub fn run<E>(
 
     if queued is some(event) {
       summary.add(address, event)
-      play_event(address, event, play)
+      play(address, event)
     }
   }
-}
-
-// A claim can't ask about the calls of a parameter, so `play` is only ever called from here.
-fn play_event<E>(address: Int, event: Event, play: fn(Int, Event) fails E) { play(address, event) }
-
-// How many events have been queued so far.
-spec fn queued_count() -> Int {
-  Processor.execute.calls.count(call => call.result is some(some(_)))
 }
 
 // Whether the processor is as the last instruction left it, or new if there hasn't been one.

@@ -8,6 +8,7 @@ import system
 import ./assembly
 import ./experiment
 import ./instructions { Instruction }
+import ./processor { Processor }
 import ./report
 import ./script { BadResult, Script }
 
@@ -55,7 +56,33 @@ fn list(file: cli.File) {
   io.with_stdout(add => add(assembly.listing(program)))
 }
 
+// How many events have been queued so far.
+spec fn queued_count() -> Int {
+  Processor.execute.calls.count(call => call.result is some(some(_)))
+}
+
+// Whether a line has been made and written for each of them.
+spec fn has_every_line() -> Bool {
+  report.add_event.calls.size == queued_count() and Stdout.write.calls.size == queued_count()
+}
+
 fn run(file: cli.File, options: RunOptions) {
+  // A line of the schedule is only made for the event that has just been queued, and only once.
+  claim before report.add_event(_, address, event) {
+    last Processor.execute(latest, _, _) returned queued
+      and queued == event
+      and address == latest.address - 1
+  }
+
+  claim before report.add_event(_, _, _) {
+    not options.summary and report.add_event.calls.size == queued_count() - 1
+  }
+
+  // No event is left out or held back, whether the program goes on, halts or is stopped.
+  claim before Processor.execute(_, _, _) { options.summary or has_every_line() }
+  claim before report.summary_text(_) { options.summary or has_every_line() }
+  claim if succeeds { report.summary_text.calls.size == 1 }
+
   program = read_program(file)
   var results: Script? = none
   if options.results is some(named) { results = Script(io.reader_or_stdin(named.path())) }
