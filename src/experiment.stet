@@ -34,6 +34,21 @@ pub fn run<E>(
 
   claim before Processor.execute(_, _, _) { Processor.execute never failed }
 
+  // It goes on until it reaches a halt, and only stops sooner for the reason that it gives.
+  claim before Processor.execute(_, instruction, _) {
+    instruction.op is not :halt and Processor.execute.calls.size != max_steps
+  }
+
+  claim if succeeds {
+    next = program.get(result.address)
+    match result.stop {
+      none => next is some(instruction) and instruction.op is :halt and has_reached(result.address)
+      some(:no_halt) => next is none and has_reached(result.address)
+      some(:step_limit) => Processor.execute.calls.size == max_steps and has_reached(result.address)
+      else => any Processor.execute(processor, _, _) failed { processor.address == result.address }
+    }
+  }
+
   // The run never looks safer than it was: no event had less to spare than the margin it reports.
   claim if succeeds {
     every Processor.execute returned queued {
@@ -65,15 +80,13 @@ pub fn run<E>(
     }
   }
 
-  // It stops as late exactly when an instruction was, and both the stop and the margin name that
-  // one.
+  // It stops as late exactly when an instruction was, and then the margin is that instruction's.
   claim if succeeds {
     (result.stop is some(:late(_))) == (Timeline.submit failed Late(_))
   }
 
   claim if succeeds and result.stop is some(:late(late)) {
-    (any Timeline.submit failed Late(refusal) { refusal == late })
-      and any Processor.execute(processor, _, _) failed { processor.address == result.address }
+    any Timeline.submit failed Late(refusal) { refusal == late }
   }
 
   claim if succeeds and result.stop is some(:late(late)) {
@@ -85,6 +98,8 @@ pub fn run<E>(
 
   var processor = Processor(), summary = Summary(), steps = 0
   loop {
+    // This keeps the proof about `max_steps` quick.
+    invariant steps == Processor.execute.calls.size
     invariant Timeline.submit never failed Late(_)
     invariant if summary.smallest is some(smallest) {
       smallest.ticks >= 0 and smallest.tick <= processor.timeline.cursor
@@ -128,6 +143,12 @@ pub fn run<E>(
 spec fn is_current(processor: Processor) -> Bool {
   (Processor.execute never called and processor == Processor())
     or (last Processor.execute(latest, _, _) returned _ and processor == latest)
+}
+
+// Whether the instructions so far have all succeeded, and have led to this address.
+spec fn has_reached(address: Int) -> Bool {
+  (Processor.execute never called and address == 0)
+    or (last Processor.execute(latest, _, _) returned _ and address == latest.address)
 }
 
 // Apart from what its two closures do, a run never touches the heap, so it can't keep anything for
