@@ -84,6 +84,27 @@ pub fn encode(program: [Instruction]) -> List<u8> {
 
 // Checks the whole program, so that a flaw on a rare path is found before anything plays.
 pub fn decode(bytes: [u8]) -> List<Instruction> fails BadInstruction {
+  spec size = bytes.size / 8
+
+  // It accepts exactly the files whose instructions are all whole and valid, and reads each from
+  // its own bytes.
+  claim succeeds
+    == (bytes.size % 8 == 0 and every at in 0..size { is_valid(word_at(bytes, at), size) })
+  claim if succeeds {
+    result.size == size and every at in 0..size { spells(word_at(bytes, at), result[at]) }
+  }
+
+  // A refusal names the instruction that's cut short, or else the first one that's invalid.
+  claim if fails BadInstruction(bad) {
+    if bytes.size % 8 != 0 {
+      bad.address == size
+    } else {
+      bad.address < size
+        and not is_valid(word_at(bytes, bad.address), size)
+        and every at in 0..bad.address { is_valid(word_at(bytes, at), size) }
+    }
+  }
+
   count = bytes.size / instruction_size
   if bytes.size % instruction_size != 0 {
     fail BadInstruction { address: count, flaw: :incomplete }
@@ -104,6 +125,8 @@ pub fn decode(bytes: [u8]) -> List<Instruction> fails BadInstruction {
 
 fn decode_one(bytes: [u8], program_size: Size) -> Instruction fails Flaw {
   require bytes.size == instruction_size
+  claim succeeds == is_valid(bytes, program_size)
+  claim if succeeds { spells(bytes, result) }
 
   instruction = Instruction {
     op: Op.all.first_where(op => op.code == bytes[0]) else fail :unknown_opcode,
@@ -134,4 +157,44 @@ pub fn Instruction.without_unused_fields(self) -> Instruction {
   }
 
   used
+}
+
+// The rest is README.md's encoding, for the claims. It doesn't use the operands in Op's table.
+
+spec fn word_at(bytes: [u8], address: Int) -> [u8] {
+  require 0 <= address < bytes.size / 8
+
+  bytes[8 * address..8 * address + 8]
+}
+
+spec fn number_in(word: [u8]) -> i32 {
+  require word.size == 8
+
+  i32.wrap(little_endian(word[4..8]))
+}
+
+spec fn spells(word: [u8], instruction: Instruction) -> Bool {
+  word.size == 8
+    and word[0] == instruction.op.code
+    and word[1] == instruction.destination
+    and word[2] == instruction.left
+    and word[3] == instruction.right
+    and number_in(word) == instruction.immediate
+}
+
+spec fn is_valid(word: [u8], program_size: Int) -> Bool {
+  require word.size == 8
+
+  (rd, ra, rb, number) = (word[1], word[2], word[3], number_in(word))
+  has_target = 0 <= number < program_size
+  rd < 16 and ra < 16 and rb < 16 and match word[0] {
+    0x00 => rd == 0 and ra == 0 and rb == 0 and number == 0
+    0x01 | 0x22 => ra == 0
+    0x02..=0x09 => true
+    0x10 => rd == 0 and ra == 0 and rb == 0 and has_target
+    0x11..=0x14 => rd == 0 and has_target
+    0x21 => rd == 0
+    0x20 | 0x23..=0x25 => rd == 0 and ra == 0
+    else => false
+  }
 }

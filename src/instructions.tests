@@ -13,6 +13,33 @@ test "the encoding, worked by hand" {
   expect decode(bytes) == program
 }
 
+// A round trip wouldn't notice two opcodes that had changed places.
+fn op_with_code(code: u8) -> Op { decode([code, 0, 0, 0, 0, 0, 0, 0])[0].op }
+
+test op_with_code {
+  0x00 => :halt
+  0x01 => :set
+  0x02 => :add
+  0x03 => :subtract
+  0x04 => :multiply
+  0x05 => :bit_and
+  0x06 => :bit_or
+  0x07 => :bit_xor
+  0x08 => :shift_left
+  0x09 => :shift_right
+  0x10 => :jump
+  0x11 => :if_equal
+  0x12 => :if_not_equal
+  0x13 => :if_less
+  0x14 => :if_not_less
+  0x20 => :wait
+  0x21 => :pulse
+  0x22 => :measure
+  0x23 => :set_frequency
+  0x24 => :set_phase
+  0x25 => :rotate
+}
+
 test "decoding undoes encoding" (drawn: List<Instruction>) {
   program = well_formed(drawn)
   expect decode(encode(program)) == program
