@@ -7,6 +7,7 @@ must not panic
 import ./instructions { Instruction, Op, Register }
 
 pub table Mistake  | message: Str {
+  not_utf8         | "it isn't UTF-8 text"
   unknown_mnemonic | "there's no such instruction"
   operand_count    | "the instruction has the wrong number of operands"
   bad_register     | "expected a register from r0 to r15"
@@ -21,11 +22,15 @@ pub data BadLine { line_number: Int, mistake: Mistake }
 // An instruction that hasn't been parsed yet, since it may name a label that comes later.
 data Statement { line_number: Int, text: Str }
 
-pub fn assemble(source: Str) -> List<Instruction> fails BadLine {
+const byte_order_mark = "\u{feff}"
+
+pub fn assemble(source: [u8]) -> List<Instruction> fails BadLine {
   var labels = Map<Text, Size>(), statements = List<Statement>()
-  for index, line in source.lines() {
+  unmarked = source.strip_prefix(byte_order_mark) else source
+  for index, line in unmarked.split('\n').list() {
     line_number = index + 1
-    var text = line.cut('#').0.trim()
+    whole_line = line.utf8() else fail BadLine { line_number, mistake: :not_utf8 }
+    var text = whole_line.cut('#').0.trim()
     if text.cut(':') is (label, some(rest)) {
       if not is_label(label) { fail BadLine { line_number, mistake: :bad_label } }
       if labels.has(label) { fail BadLine { line_number, mistake: :repeated_label } }

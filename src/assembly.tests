@@ -19,6 +19,10 @@ test "labels, comments and blank lines" {
   ]
 }
 
+test "a file from Windows has a byte-order mark and CR LF" {
+  expect assemble("\u{feff}top:\r\nwait 5\r\njump top\r\n") == assemble("wait 5\njump 0")
+}
+
 test parse_value {
   "7"           => (0, 7)
   "-2147483648" => (0, -2147483648)
@@ -45,6 +49,8 @@ test mistake_in {
   "pulse r1"         => :operand_count
   "set r16, 1"       => :bad_register
   "pulse 1, 20"      => :bad_register
+  "set rx, 1"        => :bad_register
+  "wait 0x"          => :bad_number
   "wait 2147483648"  => :bad_number
   "wait 0x100000000" => :bad_number
   "wait r1+"         => :bad_number
@@ -56,6 +62,7 @@ test mistake_in {
   "jump nowhere"     => :bad_target
   "jump 2"           => :bad_target
   "jump end\nend:"   => :bad_target
+  "step_2: halt"     => none
   "jump top"         => none
 }
 

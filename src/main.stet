@@ -36,7 +36,7 @@ data Failure { exit_code: u8, message: Text }
 fn bad_input(take message: Text) -> Failure { Failure { exit_code: bad_input_code, message } }
 
 fn assemble(file: cli.File) {
-  source = io.read_text(file.path())
+  source = io.read(file.path())
   program = assembly.assemble(source) catch bad {
     fail bad_input("{file.text()}: line {bad.line_number}: {bad.mistake.message}")
   }

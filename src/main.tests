@@ -31,6 +31,14 @@ test "a bad file is refused, with the place of the mistake" with scenarios {
   })
 }
 
+test "source that isn't UTF-8 is refused, with its line" with scenarios {
+  with_tool(() => {
+    // A micro sign, as an editor would save it in Latin-1.
+    write_file("source", concat(["wait 5  # 5 µs\r\n\nhalt  # 5 ", [u8(0xb5)], "s\nhalt\n"]))
+    expect run_command("assemble source") == refusal("source: line 3: it isn't UTF-8 text")
+  })
+}
+
 fn write_program(source: Str) {
   write_file("program", instructions.encode(assembly.assemble(source.replace(";", "\n"))))
 }
