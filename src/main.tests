@@ -114,6 +114,34 @@ test "a bad script is refused" with scenarios {
   })
 }
 
+test "results are read in order, and only as far as they're needed" with scenarios {
+  with_tool(() => {
+    write_program("wait 9; measure r0, 5; measure r1, 5; wait 2; pulse r1, 1; halt")
+    first = "9 measure length=5 phase=0x00000000 margin=7 instruction=1\n"
+    expect run_command("run program --results -", input: "1 2 junk") == CommandResult {
+      stdout: first
+        + "14 measure length=5 phase=0x00000000 margin=11 instruction=2\n"
+        + "21 pulse amplitude=2 length=1 phase=0x00000000 margin=1 instruction=4\n"
+        + "played: 1 pulse, 2 measurements\n"
+        + "smallest margin: 1 tick (instruction 4, due at tick 21)\n",
+    }
+
+    // What played before a mistake is printed, but there's no summary.
+    expect run_command("run program --results -", input: "1 junk") == CommandResult {
+      ..refusal("--results: line 1: expected a decimal number that fits in 32 bits"),
+      stdout: first,
+    }
+  })
+}
+
+test "a bad command line isn't taken for a late or a stopped run" with scenarios {
+  with_tool(() => {
+    write_program("halt")
+    result = run_command(each("run", "run program --max-steps -1", "play program"))
+    expect result.exit_code == 2 and result.stdout == "" and result.stderr.starts_with("pulseq: ")
+  })
+}
+
 const examples = embed "../examples/"
 
 test "the examples end as README.md says" with scenarios {

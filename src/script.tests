@@ -27,3 +27,43 @@ test "numbers read back as they were written" (numbers: List<i32>) {
 test "a number can cross from one chunk of the file to the next" {
   expect results_in("-123456789 ".repeat(2000)) == List.filled(2000, i32(-123456789))
 }
+
+// Reads a whole script the plain way. Returns the numbers before its first mistake, and that line.
+fn plainly_read(script: [u8]) -> (List<i32>, Int?) {
+  var numbers = List<i32>()
+  for index, line in script.split('\n').list() {
+    for word in line.cut('#').0.words() {
+      if word.starts_with("+") { return (numbers, index + 1) }
+      number = word.to_int() else return (numbers, index + 1)
+      numbers.push(i32.of(number) else return (numbers, index + 1))
+    }
+  }
+
+  (numbers, none)
+}
+
+type Piece = number(i32) | blank | line_break | comment | minus | byte(u8)
+
+test "any script is read as it would be whole" (pieces: List<Piece>) {
+  var bytes = List<u8>()
+  for piece in pieces {
+    match piece {
+      :number(number) => bytes.extend("{number}")
+      :blank => bytes.push(' ')
+      :line_break => bytes.push('\n')
+      :comment => bytes.push('#')
+      :minus => bytes.push('-')
+      :byte(byte) => bytes.push(byte)
+    }
+  }
+
+  io.save("results", bytes)
+  var script = Script(io.reader("results")), numbers = List<i32>(), bad_line: Int? = none
+  {
+    while script.next() is some(number) { numbers.push(number) }
+  } catch BadResult(bad) {
+    bad_line = bad.line_number
+  }
+
+  expect (numbers, bad_line) == plainly_read(bytes)
+}
