@@ -67,25 +67,47 @@ register; and x's number or the target, as four bytes with the lowest first. Unu
 - **The margin** is an event's tick, less the tick that it reached the queue. Below 0, it's late.
 
 ## What's proved
-- An instruction for the timeline either queues its event for exactly the cursor's tick, and no later
-  than that tick, or stops the run at that instruction. An event is refused as late exactly when it
-  arrives after its tick. The cursor moves just as described above, so pulses and measurements don't
-  overlap.
-- A branch on a measurement's register, or any other instruction that names it as an input, can't
-  finish until after that measurement has ended.
-- The phase advances by the frequency on each tick, and otherwise changes only as `phase` and
-  `rotate` ask. Two processors that differ only in how they've stalled play the same event for an
-  instruction, on the same tick and with the same phase, unless one of them stops.
-- The queue never has more events waiting than it has slots.
-- No event of a run had less margin than the smallest that the summary holds.
-- The program's own code can't index out of range or overflow, apart from 64-bit counts of steps,
-  events and lines, which are checked as it runs.
+- **Exact ticks.** An instruction for the timeline queues the event that it asks for, with its own
+  amplitude, length or angle, for exactly the cursor's tick. Or else the run stops at that
+  instruction. It's called late exactly when it would arrive after its tick, having stalled no
+  longer than it had to. The cursor moves just as described above. Without `--summary`, the command
+  writes one line for each queued event, in order, before it runs another instruction.
+- **Measurements.** A branch on a measurement's register, or any other instruction that names it as
+  an input, doesn't begin until that measurement has ended. The register holds the result that the
+  measurement was given, until an instruction replaces it.
+- **Phase.** It starts at 0, advances by the frequency on each tick, and otherwise changes only as
+  `phase` and `rotate` ask. Two processors that differ only in how they've stalled play the same
+  event for an instruction, on the same tick and with the same phase, unless one of them stops.
+- **The queue.** No more than eight events are ever waiting, and an instruction that needs a slot
+  doesn't begin until one is free.
+- **The margin.** The summary holds the smallest margin of the run, with the tick and the
+  instruction of the first event that had it. After a late stop, those are the late instruction's.
+- **The processor.** Each instruction computes, branches and takes the ticks that are given above. A
+  run follows its program from address 0 until it reaches a `halt`, the program's end, `--max-steps`
+  or an instruction that fails, and knows the address where that happened.
+- **The program's bytes.** A file is accepted exactly when all its instructions are whole and valid,
+  and each is read from its own eight bytes. A refusal holds the address of the one that's cut
+  short, or else of the first that's invalid.
+- **No crashes.** The program's own code can't index out of range or overflow, apart from 64-bit
+  counts of steps, events and lines, which are checked as it runs.
+
+The compiler also checks that a run allocates no memory, apart from reading results and printing.
 
 ## What's only tested
-What each instruction computes and how many ticks it takes, that a stall is no longer than it has to
-be, and which event the summary names are compared with a model that steps one tick at a time. The
-encoding, the assembler, reading the results and the printed text have tests of their own.
+The proofs stop at the values that are handed to the printing code, and at the results that the
+reader hands over. So these are only tested:
+- The text of the schedule, the summary and the messages, and the exit codes. One test compares
+  every line of a million-pulse schedule.
+- The summary's counts of pulses and measurements, and which reason is given for a bad length, a
+  missing result or the end of the clock.
+- Reading the results, which is compared with a plain reader, and that each measurement takes the
+  next one.
+- Which opcode stands for which instruction, which flaw a refusal gives, and `assemble` and `list`.
+- Fixed memory for the whole command. test/memory.sh expects three million repetitions to take
+  within 1 MB of what two do. It's skipped on a machine without GNU time.
 
-Memory was measured by hand. examples/echo.seq takes about 550 KB, for two shots or for ten million.
-The ten million, which are 120 million instructions, take 0.6 s with `--summary`, and 3 s with their
-schedule.
+Whole runs are also compared with a model that steps one tick at a time.
+
+Measured by hand, examples/echo.seq takes about 550 KB, for two shots or for ten million. The ten
+million, which are 120 million instructions, take under a second with `--summary`, and about 4 s
+with their schedule. The program itself is held in memory whole, with no limit on its size.

@@ -34,7 +34,8 @@ pub fn run<E>(
 
   claim before Processor.execute(_, _, _) { Processor.execute never failed }
 
-  // It goes on until it reaches a halt, and only stops sooner for the reason that it gives.
+  // It goes on until it reaches a halt, the program's end, `max_steps` or an instruction that
+  // fails, and gives the address where that happened.
   claim before Processor.execute(_, instruction, _) {
     instruction.op is not :halt and Processor.execute.calls.size != max_steps
   }
