@@ -1,0 +1,40 @@
+#!/bin/sh
+# However a command would have ended, it reports output that couldn't be written, and exits with 2.
+set -eu
+
+if [ ! -c /dev/full ]; then
+  echo "it needs /dev/full to stand for a full disk" > "$SKIP_FILE"
+  exit 0
+fi
+
+# Runs the built program with the arguments after $1. With room for its output, it exits with $1.
+expect_loss_reported() {
+  usual_code=$1
+  shift
+  code=0
+  "$PROGRAM" "$@" > out 2> err || code=$?
+  [ "$code" = "$usual_code" ] || { echo "$*: exit code $code: $(cat err)"; exit 1; }
+
+  code=0
+  "$PROGRAM" "$@" > /dev/full 2> err || code=$?
+  [ "$code: $(cat err)" = "2: pulseq: standard output: the disk is full" ] \
+    || { echo "$*, on a full disk: exit code $code: $(cat err)"; exit 1; }
+}
+
+# Runs the source $2, whose lines end at semicolons, with and without its schedule.
+expect_run_reports_loss() {
+  echo "$2" | tr ';' '\n' > source
+  "$PROGRAM" assemble source > program
+  expect_loss_reported "$1" run program --max-steps 100
+  expect_loss_reported "$1" run program --max-steps 100 --summary
+}
+
+expect_run_reports_loss 0 'wait 2; pulse r0, 1; halt'
+expect_loss_reported 0 assemble source
+expect_loss_reported 0 list program
+
+expect_run_reports_loss 1 'wait 2; pulse r0, 1; jump 1'
+expect_run_reports_loss 3 'wait 2; pulse r0, 1; jump 2'
+expect_run_reports_loss 3 'wait 2; pulse r0, 1; wait -1'
+expect_run_reports_loss 3 'wait 2; pulse r0, 1; measure r1, 1'
+expect_run_reports_loss 3 'wait 2; pulse r0, 1'
