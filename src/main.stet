@@ -117,6 +117,9 @@ fn perform(command: Command) {
 }
 
 fn main() -> u8 {
+  // Output that couldn't be written is never passed off as a run that halted, was late or stopped.
+  claim if io.with_stdout failed _ { result == bad_input_code }
+
   command = cli.read<Command>("pulseq") catch e { return cli.report(e) }
   perform(command) catch e {
     failure = match e {
