@@ -29,6 +29,7 @@ whether an experiment is reported as keeping up:
   left, or if a clock would reach 2^62 ticks.
 - Whatever was queued before a run stops is still played, and the summary is still printed. But a
   mistake in the results ends the run with no summary.
+- If output couldn't be written, that's reported in place of a late instruction or another stop.
 - A measurement that's late and has no result is reported as late.
 - Results are read as they're needed, so any that are left over aren't checked.
 - Writing to a register that a measurement has yet to fill doesn't stall, and drops that result.

@@ -119,6 +119,7 @@ pub fn run<E>(
     if steps == max_steps { return Outcome { summary, stop: :step_limit, address } }
     if instruction.op is :halt { return Outcome { summary, stop: none, address } }
     steps += 1
+    spec earlier = queued_count()
 
     queued = processor.execute(instruction, () => next_result() else fail NoResult {}) catch e {
       stop: Stop = match e {
@@ -134,10 +135,17 @@ pub fn run<E>(
     }
 
     if queued is some(event) {
+      // This lets a caller count what `play` does against the events.
+      prove queued_count() == earlier + 1
       summary.add(address, event)
       play(address, event)
     }
   }
+}
+
+// How many events have been queued so far.
+pub spec fn queued_count() -> Int {
+  Processor.execute.calls.count(call => call.result is some(some(_)))
 }
 
 // Whether the processor is as the last instruction left it, or new if there hasn't been one.

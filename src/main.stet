@@ -6,7 +6,7 @@ import cli
 import io
 import system
 import ./assembly
-import ./experiment
+import ./experiment { queued_count }
 import ./instructions { Instruction }
 import ./processor { Processor }
 import ./report
@@ -56,12 +56,7 @@ fn list(file: cli.File) {
   io.with_stdout(add => add(assembly.listing(program)))
 }
 
-// How many events have been queued so far.
-spec fn queued_count() -> Int {
-  Processor.execute.calls.count(call => call.result is some(some(_)))
-}
-
-// Whether a line has been made and written for each of them.
+// Whether a line has been made and written for each event that has been queued.
 spec fn has_every_line() -> Bool {
   report.add_event.calls.size == queued_count() and Stdout.write.calls.size == queued_count()
 }
@@ -87,6 +82,7 @@ fn run(file: cli.File, options: RunOptions) {
   var results: Script? = none
   if options.results is some(named) { results = Script(io.reader_or_stdin(named.path())) }
 
+  var stopped: Failure? = none
   io.with_stdout(add => {
     var line = ""
     outcome = experiment.run(
@@ -103,9 +99,12 @@ fn run(file: cli.File, options: RunOptions) {
     add(report.summary_text(outcome.summary))
     if outcome.stop is some(stop) {
       exit_code = if stop is :late(_) { late_code } else { stopped_code }
-      fail Failure { exit_code, message: report.stop_text(stop, program, outcome.address) }
+      stopped = Failure { exit_code, message: report.stop_text(stop, program, outcome.address) }
     }
   })
+
+  // Failing inside `with_stdout` would hide its own failure to write the last of the output.
+  if stopped is some(failure) { fail failure }
 }
 
 fn perform(command: Command) {
