@@ -15,6 +15,10 @@ test "numbers, blanks and comments" {
   expect results_in("-2147483648 2147483647 #") == [-2147483648, 2147483647]
 }
 
+test "a number may have a plus sign" {
+  expect results_in("+12 +0\n+2147483647") == [12, 0, 2147483647]
+}
+
 test "anything else is refused, with its line" {
   bad = each("x", "1x", "-", "- 1", "--1", "1-", "1.5", "2147483648", "-2147483649", "99999999999")
   expect results_in("1 # one\n\n{bad}{each("", "\n")}") fails BadResult { line_number: 3 }
