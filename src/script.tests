@@ -37,7 +37,6 @@ fn plainly_read(script: [u8]) -> (List<i32>, Int?) {
   var numbers = List<i32>()
   for index, line in script.split('\n').list() {
     for word in line.cut('#').0.words() {
-      if word.starts_with("+") { return (numbers, index + 1) }
       number = word.to_int() else return (numbers, index + 1)
       numbers.push(i32.of(number) else return (numbers, index + 1))
     }
@@ -46,7 +45,7 @@ fn plainly_read(script: [u8]) -> (List<i32>, Int?) {
   (numbers, none)
 }
 
-type Piece = number(i32) | blank | line_break | comment | minus | byte(u8)
+type Piece = number(i32) | blank | line_break | comment | minus | plus | byte(u8)
 
 test "any script is read as it would be whole" (pieces: List<Piece>) {
   var bytes = List<u8>()
@@ -57,6 +56,7 @@ test "any script is read as it would be whole" (pieces: List<Piece>) {
       :line_break => bytes.push('\n')
       :comment => bytes.push('#')
       :minus => bytes.push('-')
+      :plus => bytes.push('+')
       :byte(byte) => bytes.push(byte)
     }
   }
