@@ -10,7 +10,13 @@ import io
 pub data BadResult { line_number: Int }
 
 type Magnitude = Int where 0 <= it <= 1 << 31
-type State = between | comment | minus | digits(is_negative: Bool, magnitude: Magnitude)
+
+type State =
+  | between
+  | comment
+  | sign(is_negative: Bool)
+  | digits(is_negative: Bool, magnitude: Magnitude)
+
 type Scanner { state: State = :between, line_number: Int = 1 }
 
 // Takes the next byte, and returns the number that it ends, if any.
@@ -24,15 +30,16 @@ fn Scanner.feed(edit self, byte: u8) -> i32? fails BadResult {
     return number
   }
 
-  if byte == '-' and @state is :between {
-    @state = :minus
+  if byte is '+' | '-' and @state is :between {
+    @state = :sign(byte == '-')
     return none
   }
 
   digit = byte.to_digit(10) else fail @bad_result()
   (is_negative, so_far) = match @state {
     :digits(negative, magnitude) => (negative, magnitude)
-    else => (@state is :minus, 0)
+    :sign(negative) => (negative, 0)
+    else => (false, 0)
   }
 
   @state = :digits(is_negative, Magnitude.of(so_far * 10 + digit) else fail @bad_result())
@@ -43,7 +50,7 @@ fn Scanner.feed(edit self, byte: u8) -> i32? fails BadResult {
 fn Scanner.finish(edit self) -> i32? fails BadResult {
   match replace(edit @state, :between) {
     :between | :comment => none
-    :minus => fail @bad_result()
+    :sign(_) => fail @bad_result()
     :digits(is_negative, magnitude) => {
       i32.of(if is_negative { -magnitude } else { magnitude }) else fail @bad_result()
     }

@@ -17,6 +17,8 @@ test "numbers, blanks and comments" {
 
 test "a number may have a plus sign" {
   expect results_in("+12 +0\n+2147483647") == [12, 0, 2147483647]
+  bad = each("+", "+ 1", "++1", "+-1", "-+1", "1+2", "+2147483648")
+  expect results_in(bad) fails BadResult { line_number: 1 }
 }
 
 test "anything else is refused, with its line" {
