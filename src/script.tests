@@ -21,6 +21,10 @@ test "a number may have a plus sign" {
   expect results_in(bad) fails BadResult { line_number: 1 }
 }
 
+test "a file from Windows has a byte-order mark and CR LF" {
+  expect results_in("\u{feff}# The responses\r\n12 57\r\n") == [12, 57]
+}
+
 test "anything else is refused, with its line" {
   bad = each("x", "1x", "-", "- 1", "--1", "1-", "1.5", "2147483648", "-2147483649", "99999999999")
   expect results_in("1 # one\n\n{bad}{each("", "\n")}") fails BadResult { line_number: 3 }
