@@ -38,10 +38,12 @@ test "a number can cross from one chunk of the file to the next" {
   expect results_in("-123456789 ".repeat(2000)) == List.filled(2000, i32(-123456789))
 }
 
+const mark = "\u{feff}"
+
 // Reads a whole script the plain way. Returns the numbers before its first mistake, and that line.
 fn plainly_read(script: [u8]) -> (List<i32>, Int?) {
   var numbers = List<i32>()
-  for index, line in script.split('\n').list() {
+  for index, line in (script.strip_prefix(mark) else script).split('\n').list() {
     for word in line.cut('#').0.words() {
       number = word.to_int() else return (numbers, index + 1)
       numbers.push(i32.of(number) else return (numbers, index + 1))
@@ -51,7 +53,17 @@ fn plainly_read(script: [u8]) -> (List<i32>, Int?) {
   (numbers, none)
 }
 
-type Piece = number(i32) | blank | line_break | comment | minus | plus | byte(u8)
+type MarkBytes = Int where 1 <= it <= 3
+
+type Piece =
+  | number(i32)
+  | blank
+  | line_break
+  | comment
+  | minus
+  | plus
+  | mark(MarkBytes)  // A byte-order mark, or the start of one.
+  | byte(u8)
 
 test "any script is read as it would be whole" (pieces: List<Piece>) {
   var bytes = List<u8>()
@@ -63,6 +75,7 @@ test "any script is read as it would be whole" (pieces: List<Piece>) {
       :comment => bytes.push('#')
       :minus => bytes.push('-')
       :plus => bytes.push('+')
+      :mark(size) => bytes.extend(mark.bytes[..size])
       :byte(byte) => bytes.push(byte)
     }
   }
