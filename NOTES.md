@@ -40,4 +40,5 @@ whether an experiment is reported as keeping up:
 - A program's bytes are all checked before it runs, even those that it would never reach.
 - `--max-steps` counts the `halt` as a step.
 - In assembly, a decimal number has to fit in a signed 32 bits, and a hexadecimal one in 32 bits.
-- Assembly source has to be UTF-8, even in its comments. It may have a byte-order mark and CR LF.
+- Assembly source has to be UTF-8, even in its comments.
+- Source and results may begin with a byte-order mark. Lines end at LF or CR LF, and not at a lone CR.

@@ -9,18 +9,32 @@ import io
 // The script has something that isn't a number, or one that doesn't fit in 32 bits.
 pub data BadResult { line_number: Int }
 
+const byte_order_mark: [u8; 3] = [0xef, 0xbb, 0xbf]
+
+type MarkBytes = Int where 0 <= it < 3
 type Magnitude = Int where 0 <= it <= 1 << 31
 
 type State =
+  | start(MarkBytes)  // So far there have only been this many bytes of a byte-order mark.
   | between
   | comment
   | sign(is_negative: Bool)
   | digits(is_negative: Bool, magnitude: Magnitude)
 
-type Scanner { state: State = :between, line_number: Int = 1 }
+type Scanner { state: State = :start(0), line_number: Int = 1 }
 
 // Takes the next byte, and returns the number that it ends, if any.
 fn Scanner.feed(edit self, byte: u8) -> i32? fails BadResult {
+  if @state is :start(seen) {
+    if byte == byte_order_mark[seen] {
+      @state = if seen + 1 < byte_order_mark.size { :start(seen + 1) } else { :between }
+      return none
+    }
+
+    if seen > 0 { fail @bad_result() }
+    @state = :between
+  }
+
   if @state is :comment and byte != '\n' { return none }
 
   if byte.is_space() or byte == '#' {
@@ -49,8 +63,8 @@ fn Scanner.feed(edit self, byte: u8) -> i32? fails BadResult {
 // Ends the number that's being read, if there is one.
 fn Scanner.finish(edit self) -> i32? fails BadResult {
   match replace(edit @state, :between) {
-    :between | :comment => none
-    :sign(_) => fail @bad_result()
+    :start(0) | :between | :comment => none
+    :start(_) | :sign(_) => fail @bad_result()
     :digits(is_negative, magnitude) => {
       i32.of(if is_negative { -magnitude } else { magnitude }) else fail @bad_result()
     }

@@ -53,7 +53,7 @@ fn plainly_read(script: [u8]) -> (List<i32>, Int?) {
   (numbers, none)
 }
 
-type MarkBytes = Int where 1 <= it <= 3
+type MarkSize = Int where 1 <= it <= 3
 
 type Piece =
   | number(i32)
@@ -62,7 +62,7 @@ type Piece =
   | comment
   | minus
   | plus
-  | mark(MarkBytes)  // A byte-order mark, or the start of one.
+  | mark(MarkSize)  // A byte-order mark, or the start of one.
   | byte(u8)
 
 test "any script is read as it would be whole" (pieces: List<Piece>) {
