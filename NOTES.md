@@ -10,6 +10,23 @@ whether an experiment is reported as keeping up:
 - **Can a phase change or a measurement be late, or only a pulse?** Any of them can. They all take a
   place in the queue, and they all count toward the smallest margin.
 
+These let a mistake or an accident go by with no warning:
+
+- **Should results that are left over be reported?** They aren't, so that an endless pipe can feed a
+  run. But the wrong file, such as one with a column of row numbers, can then run to a halt.
+- **Should a results file that's overwritten during a run be refused?** It's only refused if it's
+  found shorter. Otherwise the run reads some of each version, and can join two numbers' digits.
+  The alternative is to check the file for changes on each read.
+- **Should a program have a size limit?** It has none, so `run /dev/zero` reads until memory runs
+  out, which breaks rule 7. The real machine's program memory would be the limit to use.
+- **Should Ctrl-C keep the schedule so far?** What's still buffered for a file or a pipe is lost,
+  which can be all of a short schedule. `--max-steps` keeps it. The alternative is to check for a
+  signal as the run goes.
+- **Should a lone CR end a line?** It doesn't, so a comment runs on to the next LF. A source with
+  only CRs that begins with a comment assembles to an empty program.
+- **Should `-0xffffffff` be refused?** It wraps to 1, so `wait -0xffffffff` waits for a tick. The
+  same wrapping makes `rotate -0xc0000000` right.
+
 ## Rules that must always hold
 1. A pulse plays on exactly the tick that I asked for, or the run stops and names the late
    instruction. Nothing is moved or dropped, and nothing that was on time is called late.
@@ -41,4 +58,4 @@ whether an experiment is reported as keeping up:
 - `--max-steps` counts the `halt` as a step.
 - In assembly, a decimal number has to fit in a signed 32 bits, and a hexadecimal one in 32 bits.
 - Assembly source has to be UTF-8, even in its comments.
-- Source and results may begin with a byte-order mark. Lines end at LF or CR LF, and not at a lone CR.
+- Source and results may begin with a byte-order mark. Their lines end at LF or CR LF.
