@@ -32,7 +32,8 @@ with their addresses, and examples/echo.seq is a spin echo with phase cycling.
 | `--max-steps N` | Stops after N instructions. Without it, an endless loop runs for ever |
 
 It exits with 0 if the program halted, 1 if an instruction was late, 2 for a bad command line, a bad
-file or output that couldn't be written, and 3 if the run stopped for another reason.
+file or output that couldn't be written, and 3 if the run stopped for another reason. Output to a
+file or a pipe is buffered, so Ctrl-C can lose the end of the schedule.
 
 ## The machine
 There are 16 registers of 32 bits, and r0 is always zero. Arithmetic wraps. Below, `x` is a number,
@@ -71,7 +72,7 @@ register; and x's number or the target, as four bytes with the lowest first. Unu
   amplitude, length or angle, for exactly the cursor's tick. Or else the run stops at that
   instruction. It's called late exactly when it would arrive after its tick, having stalled no
   longer than it had to. The cursor moves just as described above. Without `--summary`, the command
-  writes one line for each queued event, in order, before it runs another instruction.
+  adds one line to its output for each queued event, in order.
 - **Measurements.** A branch on a measurement's register, or any other instruction that names it as
   an input, doesn't begin until that measurement has ended. The register holds the result that the
   measurement was given, until an instruction replaces it.
@@ -88,16 +89,20 @@ register; and x's number or the target, as four bytes with the lowest first. Unu
 - **The program's bytes.** A file is accepted exactly when all its instructions are whole and valid,
   and each is read from its own eight bytes. A refusal holds the address of the one that's cut
   short, or else of the first that's invalid.
+- **Lost output.** If the system says that the output couldn't be written, the exit code is 2, even
+  for a run that was late or had stopped.
 - **No crashes.** The program's own code can't index out of range or overflow, apart from 64-bit
-  counts of steps, events and lines, which are checked as it runs.
+  counts of steps, events and lines, which are checked as it runs. A huge file can still use up
+  memory.
 
 The compiler also checks that a run allocates no memory, apart from reading results and printing.
 
 ## What's only tested
-The proofs stop at the values that are handed to the printing code, and at the results that the
-reader hands over. So these are only tested:
-- The text of the schedule, the summary and the messages, and the exit codes. One test compares
-  every line of a million-pulse schedule.
+The proofs are about the emulator, and cover little of the command around it. These are only tested:
+- That the command gives the emulator your whole program and your `--max-steps`, and prints the
+  summary that it gets back.
+- The text of the schedule, the summary and the messages, and the other exit codes. One test
+  compares every line of a million-pulse schedule.
 - The summary's counts of pulses and measurements, and which reason is given for a bad length, a
   missing result or the end of the clock.
 - Reading the results, which is compared with a plain reader, and that each measurement takes the
