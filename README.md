@@ -90,7 +90,7 @@ register; and x's number or the target, as four bytes with the lowest first. Unu
   and each is read from its own eight bytes. A refusal holds the address of the one that's cut
   short, or else of the first that's invalid.
 - **Lost output.** If the system says that the output couldn't be written, the exit code is 2, even
-  for a run that was late or had stopped.
+  for a run that was late or had stopped. A closed pipe, as with `| head`, ends it with 141 instead.
 - **No crashes.** The program's own code can't index out of range or overflow, apart from 64-bit
   counts of steps, events and lines, which are checked as it runs. A huge file can still use up
   memory.
