@@ -1,27 +1,8 @@
 # Notes
 
 ## Open questions
-SPEC.md is a brief, so the instruction set and its timing are invented here. These choices change
-whether an experiment is reported as keeping up:
-
-- **Is an event that reaches the queue on its own tick on time?** Here it is, with a margin of 0.
-- **Does the processor get a head start?** Not by itself. Both clocks start at tick 0, so a program
-  begins with a `wait`.
-- **Can a phase change or a measurement be late, or only a pulse?** Any of them can. They all take a
-  place in the queue, and they all count toward the smallest margin.
-
-These let a mistake or an accident go by with no warning:
-
-- **Should results that are left over be reported?** They aren't, so that an endless pipe can feed a
-  run. But the wrong file, such as one with a column of row numbers, can then run to a halt.
-- **Should a results file that's overwritten during a run be refused?** It's only refused if it's
-  found shorter. Otherwise the run reads some of each version, and can join two numbers' digits.
-  The alternative is to check the file for changes on each read.
 - **Should a program have a size limit?** It has none, so `run /dev/zero` reads until memory runs
   out, which breaks rule 7. The real machine's program memory would be the limit to use.
-- **Should Ctrl-C keep the schedule so far?** What's still buffered for a file or a pipe is lost,
-  which can be all of a short schedule. `--max-steps` keeps it. The alternative is to check for a
-  signal as the run goes.
 - **Should a lone CR end a line?** It doesn't, so a comment runs on to the next LF. A source with
   only CRs that begins with a comment assembles to an empty program.
 - **Should `-0xffffffff` be refused?** It wraps to 1, so `wait -0xffffffff` waits for a tick. The
@@ -40,6 +21,10 @@ These let a mistake or an accident go by with no warning:
 7. No program or script crashes the emulator. A bad one is refused, with the place of the mistake.
 
 ## Other rules
+- An event that reaches the queue on its own tick is on time, with a margin of 0.
+- The processor has no head start of its own. Both clocks start at tick 0.
+- Any queued event can be late, and counts toward the smallest margin: a pulse, a measurement, or a
+  change of frequency or phase.
 - A wait can't be negative, and a pulse or a measurement lasts at least one tick. Otherwise the run
   stops, so that a sweep which passes zero is noticed. The longest is 2^31 - 1 ticks.
 - A run also stops if it goes off the program's end with no `halt`, if a measurement has no result
@@ -48,7 +33,9 @@ These let a mistake or an accident go by with no warning:
   mistake in the results ends the run with no summary.
 - If output couldn't be written, that's reported in place of a late instruction or another stop.
 - A measurement that's late and has no result is reported as late.
-- Results are read as they're needed, so any that are left over aren't checked.
+- Results are read as they're needed, so any that are left over aren't checked or reported.
+- A results file mustn't be changed during a run, and the program needn't detect that.
+- Ctrl-C may lose output that's still buffered.
 - Writing to a register that a measurement has yet to fill doesn't stall, and drops that result.
   `measure r0` drops its result too, but still uses one up.
 - The oscillator starts with a frequency and a phase of 0.

@@ -32,8 +32,12 @@ with their addresses, and examples/echo.seq is a spin echo with phase cycling.
 | `--max-steps N` | Stops after N instructions. Without it, an endless loop runs for ever |
 
 It exits with 0 if the program halted, 1 if an instruction was late, 2 for a bad command line, a bad
-file or output that couldn't be written, and 3 if the run stopped for another reason. Output to a
-file or a pipe is buffered, so Ctrl-C can lose the end of the schedule.
+file or output that couldn't be written, and 3 if the run stopped for another reason.
+
+- Results that are left over aren't checked or reported, so the wrong file can run to a halt.
+- Don't change a results file during a run. The run may read some of each version, with no warning.
+- Output to a file or a pipe is buffered, so Ctrl-C can lose the end of the schedule, or all of a
+  short one. `--max-steps` keeps it.
 
 ## The machine
 There are 16 registers of 32 bits, and r0 is always zero. Arithmetic wraps. Below, `x` is a number,
