@@ -39,6 +39,17 @@ test "source that isn't UTF-8 is refused, with its line" with scenarios {
   })
 }
 
+test "a lone CR ends a line of source" with scenarios {
+  with_tool(() => {
+    write_file("source", "wait 10\n# excite\rpulse r1, 5\nhalt\n")
+    expect run_command("assemble source")
+      == CommandResult { stdout: " \0\0\0\n\0\0\0" + "!\0\u{1}\0\u{5}\0\0\0" + "\0\0\0\0\0\0\0\0" }
+
+    write_file("source", "# echo\rwait 10\r\n\rplay 1\r")
+    expect run_command("assemble source") == refusal("source: line 4: there's no such instruction")
+  })
+}
+
 fn write_program(source: Str) {
   write_file("program", instructions.encode(assembly.assemble(source.replace(";", "\n"))))
 }
@@ -131,6 +142,23 @@ test "results are read in order, and only as far as they're needed" with scenari
       ..refusal("--results: line 1: expected a decimal number that fits in 32 bits"),
       stdout: first,
     }
+  })
+}
+
+test "a lone CR ends a line of results" with scenarios {
+  with_tool(() => {
+    write_program("wait 10; measure r1, 5; measure r2, 5; wait 20; pulse r1, 1; pulse r2, 1; halt")
+    expect run_command("run program --results -", input: "1 # first\r2\n3\n") == CommandResult {
+      stdout: "10 measure length=5 phase=0x00000000 margin=8 instruction=1\n"
+        + "15 measure length=5 phase=0x00000000 margin=12 instruction=2\n"
+        + "40 pulse amplitude=1 length=1 phase=0x00000000 margin=24 instruction=4\n"
+        + "41 pulse amplitude=2 length=1 phase=0x00000000 margin=20 instruction=5\n"
+        + "played: 2 pulses, 2 measurements\n"
+        + "smallest margin: 8 ticks (instruction 1, due at tick 10)\n",
+    }
+
+    expect run_command("run program --results -", input: "# echo\r1\r\n\rx\r").stderr
+      == "pulseq: --results: line 4: expected a decimal number that fits in 32 bits\n"
   })
 }
 
