@@ -1,4 +1,4 @@
-import ./helpers { well_formed }
+import ./helpers { Ending, well_formed }
 
 test "labels, comments and blank lines" {
   source = """
@@ -21,6 +21,36 @@ test "labels, comments and blank lines" {
 
 test "a file from Windows has a byte-order mark and CR LF" {
   expect assemble("\u{feff}top:\r\nwait 5\r\njump top\r\n") == assemble("wait 5\njump 0")
+}
+
+table Line     | text: Str {
+  empty        | ""
+  comment      | "# excite"
+  label        | "top:"
+  pulse        | "pulse r1, 5"
+  commented    | "wait 10  # settle"
+  jump         | "jump top"
+  bad_mnemonic | "play 1"
+}
+
+// Returns the program, or else its mistake.
+fn meaning_of(source: [u8]) -> (List<Instruction>, BadLine?) {
+  program = assemble(source) catch bad { return ([], bad) }
+  (program, none)
+}
+
+test "a source means the same whichever line endings it has" (lines: List<(Line, Ending)>) {
+  var mixed = "", plain = ""
+  for (line, ending) in lines {
+    mixed.add(line.text)
+
+    // An LF straight after a CR would make one ending of the two.
+    if mixed.ends_with("\r") and ending is :lf { mixed.add(" ") }
+    mixed.add(ending.text)
+    plain.add("{line.text}\n")
+  }
+
+  expect meaning_of(mixed) == meaning_of(plain)
 }
 
 test parse_value {

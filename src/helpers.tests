@@ -11,3 +11,9 @@ pub fn well_formed(drawn: [Instruction]) -> List<Instruction> {
 
   program
 }
+
+pub table Ending | text: Str {
+  lf             | "\n"
+  cr_lf          | "\r\n"
+  cr             | "\r"
+}

@@ -1,4 +1,5 @@
 import system { FakeDisk }
+import ./helpers { Ending }
 
 with Fs, Disk, FileInfo, FileControl = FakeDisk.new()
 
@@ -38,12 +39,19 @@ test "a number can cross from one chunk of the file to the next" {
   expect results_in("-123456789 ".repeat(2000)) == List.filled(2000, i32(-123456789))
 }
 
+test "every ending counts as one line, even across two chunks of the file" {
+  lines = "{each("", " ", "  ")}{"7{each(Ending.all).text}".repeat(5000)}"
+  expect results_in(lines) == List.filled(5000, i32(7))
+  expect results_in("{lines}x") fails BadResult { line_number: 5001 }
+}
+
 const mark = "\u{feff}"
 
 // Reads a whole script the plain way. Returns the numbers before its first mistake, and that line.
 fn plainly_read(script: [u8]) -> (List<i32>, Int?) {
   var numbers = List<i32>()
-  for index, line in (script.strip_prefix(mark) else script).split('\n').list() {
+  text = (script.strip_prefix(mark) else script).replace("\r\n", "\n")
+  for index, line in text.split_in(ascii_set("\r\n")) {
     for word in line.cut('#').0.words() {
       number = word.to_int() else return (numbers, index + 1)
       numbers.push(i32.of(number) else return (numbers, index + 1))
@@ -58,7 +66,7 @@ type MarkSize = Int where 1 <= it <= 3
 type Piece =
   | number(i32)
   | blank
-  | line_break
+  | line_break(Ending)
   | comment
   | minus
   | plus
@@ -71,7 +79,7 @@ test "any script is read as it would be whole" (pieces: List<Piece>) {
     match piece {
       :number(number) => bytes.extend("{number}")
       :blank => bytes.push(' ')
-      :line_break => bytes.push('\n')
+      :line_break(ending) => bytes.extend(ending.text)
       :comment => bytes.push('#')
       :minus => bytes.push('-')
       :plus => bytes.push('+')
