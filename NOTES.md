@@ -3,8 +3,6 @@
 ## Open questions
 - **Should a program have a size limit?** It has none, so `run /dev/zero` reads until memory runs
   out, which breaks rule 7. The real machine's program memory would be the limit to use.
-- **Should a lone CR end a line?** It doesn't, so a comment runs on to the next LF. A source with
-  only CRs that begins with a comment assembles to an empty program.
 - **Should `-0xffffffff` be refused?** It wraps to 1, so `wait -0xffffffff` waits for a tick. The
   same wrapping makes `rotate -0xc0000000` right.
 
@@ -19,6 +17,7 @@
 5. The margin that's reported is the smallest of the whole run.
 6. Millions of repetitions take no more memory than a few.
 7. No program or script crashes the emulator. A bad one is refused, with the place of the mistake.
+8. A source or a results file means the same whichever line endings it has.
 
 ## Other rules
 - An event that reaches the queue on its own tick is on time, with a margin of 0.
@@ -45,4 +44,5 @@
 - `--max-steps` counts the `halt` as a step.
 - In assembly, a decimal number has to fit in a signed 32 bits, and a hexadecimal one in 32 bits.
 - Assembly source has to be UTF-8, even in its comments.
-- Source and results may begin with a byte-order mark. Their lines end at LF or CR LF.
+- Source and results may begin with a byte-order mark.
+- Their lines end at LF, CR LF or a lone CR, and each of those counts as one line in messages.

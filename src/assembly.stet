@@ -26,8 +26,8 @@ const byte_order_mark = "\u{feff}"
 
 pub fn assemble(source: [u8]) -> List<Instruction> fails BadLine {
   var labels = Map<Text, Size>(), statements = List<Statement>()
-  unmarked = source.strip_prefix(byte_order_mark) else source
-  for index, line in unmarked.split('\n').list() {
+  plain = with_lf_endings(source.strip_prefix(byte_order_mark) else source)
+  for index, line in plain.split('\n').list() {
     line_number = index + 1
     whole_line = line.utf8() else fail BadLine { line_number, mistake: :not_utf8 }
     var text = whole_line.cut('#').0.trim()
@@ -47,6 +47,9 @@ pub fn assemble(source: [u8]) -> List<Instruction> fails BadLine {
     }
   })
 }
+
+// A line ends at LF, CR LF or a lone CR.
+fn with_lf_endings(source: [u8]) -> List<u8> { source.replace("\r\n", "\n").replace("\r", "\n") }
 
 fn is_label(word: Str) -> Bool {
   word.get(0) is some(first)

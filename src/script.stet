@@ -21,10 +21,12 @@ type State =
   | sign(is_negative: Bool)
   | digits(is_negative: Bool, magnitude: Magnitude)
 
-type Scanner { state: State = :start(0), line_number: Int = 1 }
+// A line ends at LF, CR LF or a lone CR. So an LF that follows a CR doesn't end another.
+type Scanner { state: State = :start(0), line_number: Int = 1, last_byte: u8 = 0 }
 
 // Takes the next byte, and returns the number that it ends, if any.
 fn Scanner.feed(edit self, byte: u8) -> i32? fails BadResult {
+  previous = replace(edit @last_byte, byte)
   if @state is :start(seen) {
     if byte == byte_order_mark[seen] {
       @state = if seen + 1 < byte_order_mark.size { :start(seen + 1) } else { :between }
@@ -35,12 +37,12 @@ fn Scanner.feed(edit self, byte: u8) -> i32? fails BadResult {
     @state = :between
   }
 
-  if @state is :comment and byte != '\n' { return none }
+  if @state is :comment and byte is not ('\n' | '\r') { return none }
 
   if byte.is_space() or byte == '#' {
     number = @finish()
     if byte == '#' { @state = :comment }
-    if byte == '\n' { @line_number += 1 }
+    if byte == '\r' or (byte == '\n' and previous != '\r') { @line_number += 1 }
     return number
   }
 
