@@ -50,6 +50,18 @@ test "a lone CR ends a line of source" with scenarios {
   })
 }
 
+test "a negative number that doesn't fit is refused, unless it's an angle" with scenarios {
+  with_tool(() => {
+    write_file("source", "set r1, -0x80000000\nwait {each("", "r1")}-0xffffffff\nhalt\n")
+    expect run_command("assemble source")
+      == refusal("source: line 2: expected a number that fits in 32 bits")
+
+    write_file("source", "rotate -0xc0000000\nfreq -0xffffffff\nphase r1-0xc0000000\n")
+    expect run_command("assemble source")
+      == CommandResult { stdout: "%\0\0\0\0\0\0@" + "#\0\0\0\u{1}\0\0\0" + "$\0\0\u{1}\0\0\0@" }
+  })
+}
+
 fn write_program(source: Str) {
   write_file("program", instructions.encode(assembly.assemble(source.replace(";", "\n"))))
 }
