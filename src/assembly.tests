@@ -63,6 +63,42 @@ test parse_value {
   "r2 - 5"      => (2, -5)
 }
 
+// Tries the number as x in every instruction that has one, in each way that it can be written.
+fn expect_exact_or_refused(number: Int) {
+  sign = if number < 0 { "-" } else { "" }
+  for start in [
+    "set r1,", "add r1, r2,", "sub r1, r2,", "mul r1, r2,", "and r1, r2,", "or r1, r2,",
+    "xor r1, r2,", "shl r1, r2,", "shr r1, r2,", "wait", "pulse r1,", "measure r1,",
+    "freq", "phase", "rotate",
+  ] {
+    lowest_hex = if start is "freq" | "phase" | "rotate" { -0xffffffff } else { -0x80000000 }
+    for (digits, fits) in [
+      ("{number.abs()}", -0x80000000 <= number <= 0x7fffffff),
+      ("0x{number.abs().to_radix(16, 1)}", lowest_hex <= number <= 0xffffffff),
+    ] {
+      for x in [
+        "{sign}{digits}",
+        "r3+{sign}{digits}",
+        "r3 {if number < 0 { "-" } else { "+" }} {digits}",
+      ] {
+        if fits {
+          expect (assemble("{start} {x}")[0].immediate - number) % (1 << 32) == 0
+        } else {
+          expect assemble("{start} {x}") fails BadLine { line_number: 1, mistake: :bad_number }
+        }
+      }
+    }
+  }
+}
+
+test "any number keeps its 32 bits, or is refused" (high: i8, low: u32) {
+  expect_exact_or_refused(Int(high % 3) * (1 << 32) + low)
+}
+
+test "so does a number at the edge of a range" {
+  expect_exact_or_refused(each(-2..=2) * (1 << 31) + each(-1..=1))
+}
+
 // Returns the mistake in a program that has a labeled halt and then this line.
 fn mistake_in(line: Str) -> Mistake? {
   _ = assemble("top: halt\n{line}") catch bad {
