@@ -3,8 +3,6 @@
 ## Open questions
 - **Should a program have a size limit?** It has none, so `run /dev/zero` reads until memory runs
   out, which breaks rule 7. The real machine's program memory would be the limit to use.
-- **Should `-0xffffffff` be refused?** It wraps to 1, so `wait -0xffffffff` waits for a tick. The
-  same wrapping makes `rotate -0xc0000000` right.
 
 ## Rules that must always hold
 1. A pulse plays on exactly the tick that I asked for, or the run stops and names the late
@@ -42,7 +40,9 @@
 - If several events share the smallest margin, the first is named.
 - A program's bytes are all checked before it runs, even those that it would never reach.
 - `--max-steps` counts the `halt` as a step.
-- In assembly, a decimal number has to fit in a signed 32 bits, and a hexadecimal one in 32 bits.
+- In assembly, a decimal number has to fit in a signed 32 bits, and a hexadecimal one is from
+  -0x80000000 to 0xffffffff, also after a register. But `freq`, `phase` and `rotate` take angles, so
+  theirs can go down to -0xffffffff, and wrap.
 - Assembly source has to be UTF-8, even in its comments.
 - Source and results may begin with a byte-order mark.
 - Their lines end at LF, CR LF or a lone CR, and each of those counts as one line in messages.

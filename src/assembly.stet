@@ -74,7 +74,7 @@ fn parse_instruction(text: Str, labels: Map<Text, Size>, program_size: Size) -> 
       :destination => instruction.destination = parse_register(word)
       :left => instruction.left = parse_register(word)
       :right => instruction.right = parse_register(word)
-      :value => (instruction.right, instruction.immediate) = parse_value(word)
+      :value => (instruction.right, instruction.immediate) = parse_value(word, op.takes_angle())
       :target => {
         address = labels.get(word) else word.parse_digits(10) else fail :bad_target
         if address >= program_size { fail :bad_target }
@@ -93,21 +93,25 @@ fn parse_register(word: Str) -> Register fails Mistake {
 }
 
 // Reads a register, a number, or both, as in r1+20.
-fn parse_value(word: Str) -> (Register, i32) fails Mistake {
-  if not word.starts_with("r") { return (0, parse_number(word)) }
+fn parse_value(word: Str, is_angle: Bool = false) -> (Register, i32) fails Mistake {
+  if not word.starts_with("r") { return (0, parse_number(word, is_angle)) }
   (name, offset) = word.cut_in(signs)
   register = parse_register(name.trim())
   digits = offset else return (register, 0)
   sign = if word.bytes.get(name.size) == '-' { "-" } else { "" }
-  (register, parse_number(sign + digits.trim()))
+  (register, parse_number(sign + digits.trim(), is_angle))
 }
 
-// A decimal number is signed. A hexadecimal one is any pattern of 32 bits, such as a phase.
-fn parse_number(word: Str) -> i32 fails Mistake {
+// A decimal number is signed. A hexadecimal one is any pattern of 32 bits, such as a phase. After
+// a minus sign it has to fit as a signed number too, unless it's an angle, which wraps round a
+// turn.
+fn parse_number(word: Str, is_angle: Bool) -> i32 fails Mistake {
   magnitude = word.trim_prefix("-")
   if magnitude.strip_prefix("0x") is some(digits) {
     bits = u32.of(digits.parse_digits(16) else fail :bad_number) else fail :bad_number
-    return i32.wrap(if word.starts_with("-") { -Int(bits) } else { Int(bits) })
+    if not word.starts_with("-") { return i32.wrap(bits) }
+    if is_angle { return i32.wrap(-Int(bits)) }
+    return i32.of(-Int(bits)) else fail :bad_number
   }
 
   i32.of(word.to_int() else fail :bad_number) else fail :bad_number

@@ -49,6 +49,8 @@ pub fn Op.is_queued(self) -> Bool {
   self is :pulse | :measure | :set_frequency | :set_phase | :rotate
 }
 
+pub fn Op.takes_angle(self) -> Bool { self is :set_frequency | :set_phase | :rotate }
+
 pub data Instruction {
   op: Op,
   destination: Register = 0,
