@@ -31,6 +31,18 @@ test "a bad file is refused, with the place of the mistake" with scenarios {
   })
 }
 
+test "a file that's too large is refused, with the place and the limit" with scenarios {
+  with_tool(() => {
+    write_file("zeros", List.filled(8_388_616, u8(0)))
+    expect run_command("{each("run", "list")} zeros") == refusal(
+      "zeros: instruction 65536: a program holds at most 65,536 instructions (524,288 bytes)"
+    )
+
+    expect run_command("assemble zeros")
+      == refusal("zeros: line 1: a source holds at most 8,388,608 bytes")
+  })
+}
+
 test "source that isn't UTF-8 is refused, with its line" with scenarios {
   with_tool(() => {
     // A micro sign, as an editor would save it in Latin-1.
