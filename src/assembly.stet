@@ -25,6 +25,8 @@ data Statement { line_number: Int, text: Str }
 const byte_order_mark = "\u{feff}"
 
 pub fn assemble(source: [u8]) -> List<Instruction> fails BadLine {
+  claim if succeeds { source.size <= 8_388_608 and result.size <= 65_536 }
+
   var labels = Map<Text, Size>(), statements = List<Statement>()
   plain = with_lf_endings(source.strip_prefix(byte_order_mark) else source)
   for index, line in plain.split('\n').list() {

@@ -88,17 +88,22 @@ pub fn encode(program: [Instruction]) -> List<u8> {
 pub fn decode(bytes: [u8]) -> List<Instruction> fails BadInstruction {
   spec size = bytes.size / 8
 
-  // It accepts exactly the files whose instructions are all whole and valid, and reads each from
-  // its own bytes.
+  // It accepts exactly the files that aren't too long, and whose instructions are all whole and
+  // valid, and reads each from its own bytes.
   claim succeeds
-    == (bytes.size % 8 == 0 and every at in 0..size { is_valid(word_at(bytes, at), size) })
+    == (bytes.size <= 524_288
+      and bytes.size % 8 == 0
+      and every at in 0..size { is_valid(word_at(bytes, at), size) })
   claim if succeeds {
     result.size == size and every at in 0..size { spells(word_at(bytes, at), result[at]) }
   }
 
-  // A refusal names the instruction that's cut short, or else the first one that's invalid.
+  // A refusal names the first instruction too many, or else the one that's cut short, or else the
+  // first one that's invalid.
   claim if fails BadInstruction(bad) {
-    if bytes.size % 8 != 0 {
+    if bytes.size > 524_288 {
+      bad.address == 65_536
+    } else if bytes.size % 8 != 0 {
       bad.address == size
     } else {
       bad.address < size
