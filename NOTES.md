@@ -1,8 +1,7 @@
 # Notes
 
 ## Open questions
-- **Should a program have a size limit?** It has none, so `run /dev/zero` reads until memory runs
-  out, which breaks rule 7. The real machine's program memory would be the limit to use.
+None.
 
 ## Rules that must always hold
 1. A pulse plays on exactly the tick that I asked for, or the run stops and names the late
@@ -14,7 +13,8 @@
    keep up on the machine.
 5. The margin that's reported is the smallest of the whole run.
 6. Millions of repetitions take no more memory than a few.
-7. No program or script crashes the emulator. A bad one is refused, with the place of the mistake.
+7. No file, however large, crashes the emulator. One that's bad or too large is refused, with the
+   place of the mistake.
 8. A source or a results file means the same whichever line endings it has.
 
 ## Other rules
@@ -46,3 +46,7 @@
 - Assembly source has to be UTF-8, even in its comments.
 - Source and results may begin with a byte-order mark.
 - Their lines end at LF, CR LF or a lone CR, and each of those counts as one line in messages.
+- Every byte of a source counts toward its limit, including a byte-order mark and both bytes of a
+  CR LF. If the first byte too many is part of a line's ending, that line is named.
+- Within its limit of bytes, a source's UTF-8, labels and number of instructions are checked first,
+  line by line. A mistake in an instruction is only reported after those.

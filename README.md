@@ -39,6 +39,11 @@ file or output that couldn't be written, and 3 if the run stopped for another re
 - Output to a file or a pipe is buffered, so Ctrl-C can lose the end of the schedule, or all of a
   short one. `--max-steps` keeps it.
 
+A program holds at most 65,536 instructions, which is 524,288 bytes, and a source at most 8,388,608
+bytes. A longer file is refused before any other mistake in it, even if it's endless. The message
+names instruction 65536, or the line of the first byte too many. `assemble` also refuses a 65,537th
+instruction, and names its line. Results have no limit.
+
 ## The machine
 There are 16 registers of 32 bits, and r0 is always zero. Arithmetic wraps. Below, `x` is a number,
 a register, or their sum, as in `20`, `0x40000000`, `r1` or `r1+20`.
@@ -90,14 +95,14 @@ register; and x's number or the target, as four bytes with the lowest first. Unu
 - **The processor.** Each instruction computes, branches and takes the ticks that are given above. A
   run follows its program from address 0 until it reaches a `halt`, the program's end, `--max-steps`
   or an instruction that fails, and knows the address where that happened.
-- **The program's bytes.** A file is accepted exactly when all its instructions are whole and valid,
-  and each is read from its own eight bytes. A refusal holds the address of the one that's cut
-  short, or else of the first that's invalid.
+- **The program's bytes.** A file is accepted exactly when it has at most 65,536 instructions, all
+  whole and valid, and each is read from its own eight bytes. A refusal holds the address of the
+  first one too many, or else of the one that's cut short, or else of the first that's invalid.
+  `assemble` accepts no source that's over either limit.
 - **Lost output.** If the system says that the output couldn't be written, the exit code is 2, even
   for a run that was late or had stopped. A closed pipe, as with `| head`, ends it with 141 instead.
 - **No crashes.** The program's own code can't index out of range or overflow, apart from 64-bit
-  counts of steps, events and lines, which are checked as it runs. A huge file can still use up
-  memory.
+  counts of steps, events and lines, which are checked as it runs.
 
 The compiler also checks that a run allocates no memory, apart from reading results and printing.
 
@@ -119,4 +124,4 @@ Whole runs are also compared with a model that steps one tick at a time.
 
 Measured by hand, examples/echo.seq takes about 550 KB, for two shots or for ten million. The ten
 million, which are 120 million instructions, take under a second with `--summary`, and about 4 s
-with their schedule. The program itself is held in memory whole, with no limit on its size.
+with their schedule. The program itself is held in memory whole.

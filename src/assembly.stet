@@ -4,17 +4,21 @@
 
 must not panic
 
-import ./instructions { Instruction, Op, Register }
+import ./instructions { Instruction, Op, Register, max_instructions }
 
-pub table Mistake  | message: Str {
-  not_utf8         | "it isn't UTF-8 text"
-  unknown_mnemonic | "there's no such instruction"
-  operand_count    | "the instruction has the wrong number of operands"
-  bad_register     | "expected a register from r0 to r15"
-  bad_number       | "expected a number that fits in 32 bits"
-  bad_label        | "a label has letters, digits and underscores, and can't begin with a digit"
-  repeated_label   | "the label is already in use"
-  bad_target       | "the target isn't the label or address of an instruction"
+pub const max_source_bytes = 8_388_608
+
+pub table Mistake       | message: Str {
+  too_many_bytes        | "a source holds at most 8,388,608 bytes"
+  too_many_instructions | "a program holds at most 65,536 instructions"
+  not_utf8              | "it isn't UTF-8 text"
+  unknown_mnemonic      | "there's no such instruction"
+  operand_count         | "the instruction has the wrong number of operands"
+  bad_register          | "expected a register from r0 to r15"
+  bad_number            | "expected a number that fits in 32 bits"
+  bad_label             | "a label has letters, digits and underscores, and can't begin with a digit"
+  repeated_label        | "the label is already in use"
+  bad_target            | "the target isn't the label or address of an instruction"
 }
 
 pub data BadLine { line_number: Int, mistake: Mistake }
@@ -26,6 +30,10 @@ const byte_order_mark = "\u{feff}"
 
 pub fn assemble(source: [u8]) -> List<Instruction> fails BadLine {
   claim if succeeds { source.size <= 8_388_608 and result.size <= 65_536 }
+
+  if source.size > max_source_bytes {
+    fail BadLine { line_number: line_of(source, max_source_bytes), mistake: :too_many_bytes }
+  }
 
   var labels = Map<Text, Size>(), statements = List<Statement>()
   plain = with_lf_endings(source.strip_prefix(byte_order_mark) else source)
@@ -40,7 +48,12 @@ pub fn assemble(source: [u8]) -> List<Instruction> fails BadLine {
       text = rest.trim()
     }
 
-    if not text.is_empty() { statements.push(Statement { line_number, text }) }
+    if text.is_empty() { continue }
+    if statements.size == max_instructions {
+      fail BadLine { line_number, mistake: :too_many_instructions }
+    }
+
+    statements.push(Statement { line_number, text })
   }
 
   statements.map(statement => {
@@ -52,6 +65,15 @@ pub fn assemble(source: [u8]) -> List<Instruction> fails BadLine {
 
 // A line ends at LF, CR LF or a lone CR.
 fn with_lf_endings(source: [u8]) -> List<u8> { source.replace("\r\n", "\n").replace("\r", "\n") }
+
+// Returns the number of the line that has the byte at `offset`. A line's ending is part of it.
+fn line_of(source: [u8], offset: Size) -> Int {
+  require offset < source.size
+
+  var before = with_lf_endings(source[..offset + 1])
+  _ = before.pop()
+  before.count(byte => byte == '\n') + 1
+}
 
 fn is_label(word: Str) -> Bool {
   word.get(0) is some(first)

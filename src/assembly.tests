@@ -132,6 +132,28 @@ test mistake_in {
   "jump top"         => none
 }
 
+// Returns the line that's named for a source that has a mistake on line 1, and whose limit falls
+// between these two texts.
+fn line_past_limit(within: Str, past: Str) -> Int? {
+  _ = assemble("\u{feff}1st:" + " ".repeat(8_388_608 - 7 - within.size) + within + past) catch bad {
+    expect bad.mistake == :too_many_bytes
+    return bad.line_number
+  }
+
+  none
+}
+
+test line_past_limit {
+  "", "x\n\n"     => 1
+  "", "\n"        => 1
+  "", "\r\n"      => 1
+  "\r", "\n"      => 1
+  "\r", "x"       => 2
+  "\r", "\r"      => 2
+  "\n", "\n"      => 2
+  "\n\r\r\n", "x" => 4
+}
+
 test "a listing assembles to the same program" (drawn: List<Instruction>) {
   program = well_formed(drawn)
   expect assemble(listing(program)) == program

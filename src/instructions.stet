@@ -13,6 +13,8 @@ must not panic
 
 pub const instruction_size = 8
 pub const register_count = 16
+pub const max_instructions = 65_536
+pub const max_program_bytes = max_instructions * instruction_size
 
 pub type Register = u8 where it < register_count
 
@@ -60,6 +62,7 @@ pub data Instruction {
 }
 
 pub table Flaw   | message: Str {
+  too_many       | "a program holds at most 65,536 instructions (524,288 bytes)"
   incomplete     | "the file ends partway through it"
   unknown_opcode | "its opcode is unknown"
   bad_register   | "it names a register above r15"
@@ -110,6 +113,10 @@ pub fn decode(bytes: [u8]) -> List<Instruction> fails BadInstruction {
         and not is_valid(word_at(bytes, bad.address), size)
         and every at in 0..bad.address { is_valid(word_at(bytes, at), size) }
     }
+  }
+
+  if bytes.size > max_program_bytes {
+    fail BadInstruction { address: max_instructions, flaw: :too_many }
   }
 
   count = bytes.size / instruction_size

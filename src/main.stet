@@ -35,8 +35,23 @@ data Failure { exit_code: u8, message: Text }
 
 fn bad_input(take message: Text) -> Failure { Failure { exit_code: bad_input_code, message } }
 
+// Returns the file's bytes, or if it has more than `max_bytes`, as far as the first byte too many.
+fn read_limited(path: Path, max_bytes: u32) -> List<u8> {
+  file = io.open(path)
+
+  // `read_all` starts again if the file is rewritten meanwhile, but keeps nothing of one that's too
+  // long. So it's no use for a pipe, which can only be read once.
+  if file.stat().kind is :file {
+    { return file.read_all(max_bytes) } catch io.Error { reason: :too_large, .. } {}
+  }
+
+  var reader = file.reader(max_bytes: Int(max_bytes) + 1)
+  _ = reader.fill(Int(max_bytes) + 1)
+  copy reader.buffered()
+}
+
 fn assemble(file: cli.File) {
-  source = io.read(file.path())
+  source = read_limited(file.path(), assembly.max_source_bytes)
   program = assembly.assemble(source) catch bad {
     fail bad_input("{file.text()}: line {bad.line_number}: {bad.mistake.message}")
   }
@@ -45,7 +60,7 @@ fn assemble(file: cli.File) {
 }
 
 fn read_program(file: cli.File) -> List<Instruction> {
-  bytes = io.read(file.path())
+  bytes = read_limited(file.path(), instructions.max_program_bytes)
   instructions.decode(bytes) catch bad {
     fail bad_input("{file.text()}: instruction {bad.address}: {bad.flaw.message}")
   }
