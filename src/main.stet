@@ -37,6 +37,13 @@ fn bad_input(take message: Text) -> Failure { Failure { exit_code: bad_input_cod
 
 // Returns the file's bytes, or if it has more than `max_bytes`, as far as the first byte too many.
 fn read_limited(path: Path, max_bytes: u32) -> List<u8> {
+  claim never uses files except [files.read]
+  claim every contents: List<u8> {
+    if succeeds and io.holds(path.display(), contents) {
+      result == contents[..min(contents.size, max_bytes + 1)]
+    }
+  }
+
   file = io.open(path)
 
   // `read_all` starts again if the file is rewritten meanwhile, but keeps nothing of one that's too
@@ -60,6 +67,13 @@ fn assemble(file: cli.File) {
 }
 
 fn read_program(file: cli.File) -> List<Instruction> {
+  // It's all that was decoded from all of the file.
+  claim every contents: List<u8> {
+    if succeeds and io.holds(file.path().display(), contents) {
+      any instructions.decode(bytes) returned decoded { bytes == contents and result == decoded }
+    }
+  }
+
   bytes = read_limited(file.path(), instructions.max_program_bytes)
   instructions.decode(bytes) catch bad {
     fail bad_input("{file.text()}: instruction {bad.address}: {bad.flaw.message}")
@@ -133,6 +147,14 @@ fn perform(command: Command) {
 fn main() -> u8 {
   // Output that couldn't be written is never passed off as a run that halted, was late or stopped.
   claim if io.with_stdout failed _ { result == bad_input_code }
+
+  // What's run is the whole of the program that the command line names.
+  claim before experiment.run(program, _, _, _) {
+    any cli.read<Command>(_, _, _, _, _) returned command {
+      command is :run(file, _)
+        and any read_program(from) returned whole { from == file and program == whole }
+    }
+  }
 
   command = cli.read<Command>("pulseq") catch e { return cli.report(e) }
   perform(command) catch e {

@@ -104,6 +104,17 @@ test "the schedule has every kind of event, and then the summary" with scenarios
   })
 }
 
+test "a long program is run to its end" with scenarios {
+  with_tool(() => {
+    write_program("wait 0x20202020;".repeat(1024) + "pulse r0, 1; halt")
+    expect run_command("run program") == CommandResult {
+      stdout: "551911718912 pulse amplitude=0 length=1 phase=0x00000000 margin=551911717887 "
+        + "instruction=1024\nplayed: 1 pulse, 0 measurements\n"
+        + "smallest margin: 551,911,717,887 ticks (instruction 1024, due at tick 551911718912)\n",
+    }
+  })
+}
+
 test "a late pulse is named, and everything before it has played" with scenarios {
   with_tool(() => {
     write_program("wait 3; pulse r0, 2; mul r1, r1, 3; pulse r1, 20; halt")

@@ -62,6 +62,31 @@ awk 'BEGIN {
   print "smallest margin: 6 ticks (instruction 3, due at tick 10)"
 }' | cmp - out
 
+# Every instruction of the largest program is assembled, listed and run. Each pulse is as long as
+# its address, and the last one is reached by a jump, after which only the halt is left.
+awk 'BEGIN {
+  print "wait 10"
+  for (i = 1; i <= 65532; i++) print "pulse r0, " i
+  print "jump 65534\npulse r0, 65534\nhalt"
+}' > largest
+run_source 0 < largest
+"$PROGRAM" list program | sed 's/ *#.*//' | cmp - largest
+awk 'BEGIN {
+  tick = 10
+  for (i = 1; i <= 65534; i++) {
+    if (i == 65533) continue
+    ticks[n++] = tick
+    now = (i == 65534 ? now + 3 : i == 1 ? 1 : now)
+    now = (n > 8 && ticks[n - 9] > now ? ticks[n - 9] : now) + 1
+    printf "%.0f pulse amplitude=0 length=%d phase=0x00000000 margin=%d instruction=%d\n",
+      tick, i, tick - now, i
+    tick += i
+  }
+
+  print "played: 65,533 pulses, 0 measurements"
+  print "smallest margin: 8 ticks (instruction 1, due at tick 10)"
+}' | cmp - out
+
 # Two billion of the longest waits reach the end of the clock, which stops and doesn't wrap.
 { yes 'wait 2147483647' | head -n 1000; echo 'jump 0'; } | run_source 3 --summary
 expect_line err "pulseq: instruction 649 (wait 2147483647) goes past the clock's last tick"
