@@ -148,10 +148,15 @@ fn main() -> u8 {
   // Output that couldn't be written is never passed off as a run that halted, was late or stopped.
   claim if io.with_stdout failed _ { result == bad_input_code }
 
-  // What's run is the whole of the program that the command line names.
-  claim before experiment.run(program, _, _, _) {
+  // What's run is the whole of the program that the command line names, with its options.
+  claim before run(file, options) {
+    any cli.read<Command>(_, _, _, _, _) returned command { command == :run(file, options) }
+  }
+
+  claim before experiment.run(program, max_steps, _, _) {
     any cli.read<Command>(_, _, _, _, _) returned command {
-      command is :run(file, _)
+      command is :run(file, options)
+        and max_steps == options.max_steps
         and any read_program(from) returned whole { from == file and program == whole }
     }
   }

@@ -150,6 +150,43 @@ test "the other ways that a run stops" with scenarios {
   })
 }
 
+const endless_pulses = "wait 10; pulse r0, 9; jump 1"
+
+test "--max-steps stops an endless loop, and keeps its schedule" with scenarios {
+  with_tool(() => {
+    write_program(endless_pulses)
+    expect run_command("run program --max-steps 6") == CommandResult {
+      exit_code: 3,
+      stdout: "10 pulse amplitude=0 length=9 phase=0x00000000 margin=8 instruction=1\n"
+        + "19 pulse amplitude=0 length=9 phase=0x00000000 margin=13 instruction=1\n"
+        + "28 pulse amplitude=0 length=9 phase=0x00000000 margin=18 instruction=1\n"
+        + "played: 3 pulses, 0 measurements\n"
+        + "smallest margin: 8 ticks (instruction 1, due at tick 10)\n",
+      stderr: "pulseq: --max-steps ran out before instruction 2 (jump 1)\n",
+    }
+  })
+}
+
+// The count of pulses and the next instruction together give the number of steps.
+test "--max-steps N stops after exactly N instructions" with scenarios {
+  steps = each(0, 1, 2, 3, 257, 65_538)
+  next = if steps == 0 { 0 } else { 2 - steps % 2 }
+  with_tool(() => {
+    write_program(endless_pulses)
+    result = run_command("run program --summary --max-steps {steps}")
+    expect result.exit_code == 3
+    expect result.stdout.starts_with("played: {(steps / 2).with_noun("pulse")},")
+    expect result.stderr.starts_with("pulseq: --max-steps ran out before instruction {next} (")
+  })
+}
+
+test "a --max-steps that's enough lets the program halt" with scenarios {
+  with_tool(() => {
+    write_program("wait 1; wait 1; halt")
+    expect run_command("run program --max-steps {each(3, 1 << 32)}").exit_code == 0
+  })
+}
+
 test "a bad script is refused" with scenarios {
   with_tool(() => {
     write_program("wait 9; measure r1, 5; halt")
