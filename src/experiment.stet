@@ -50,6 +50,15 @@ pub fn run<E>(
     }
   }
 
+  // Each queued event is added to the summary once, before the next instruction. So a caller can
+  // count what `play` does against those calls.
+  claim before Summary.add(_, _, _) { Summary.add.calls.size == queued_count() - 1 }
+  claim before Processor.execute(_, _, _) { Summary.add.calls.size == queued_count() }
+  claim if succeeds { Summary.add.calls.size == queued_count() }
+
+  // It counts each pulse and each measurement that it queued, once.
+  claim if succeeds { has_every_count(result.summary) }
+
   // The run never looks safer than it was: no event had less to spare than the margin it reports.
   claim if succeeds {
     every Processor.execute returned queued {
@@ -101,6 +110,8 @@ pub fn run<E>(
   loop {
     // This keeps the proof about `max_steps` quick.
     invariant steps == Processor.execute.calls.size
+    invariant Summary.add.calls.size == queued_count()
+    invariant has_every_count(summary)
     invariant Timeline.submit never failed Late(_)
     invariant if summary.smallest is some(smallest) {
       smallest.ticks >= 0 and smallest.tick <= processor.timeline.cursor
@@ -119,7 +130,6 @@ pub fn run<E>(
     if steps == max_steps { return Outcome { summary, stop: :step_limit, address } }
     if instruction.op is :halt { return Outcome { summary, stop: none, address } }
     steps += 1
-    spec earlier = queued_count()
 
     queued = processor.execute(instruction, () => next_result() else fail NoResult {}) catch e {
       stop: Stop = match e {
@@ -135,8 +145,6 @@ pub fn run<E>(
     }
 
     if queued is some(event) {
-      // This lets a caller count what `play` does against the events.
-      prove queued_count() == earlier + 1
       summary.add(address, event)
       play(address, event)
     }
@@ -144,8 +152,21 @@ pub fn run<E>(
 }
 
 // How many events have been queued so far.
-pub spec fn queued_count() -> Int {
+spec fn queued_count() -> Int {
   Processor.execute.calls.count(call => call.result is some(some(_)))
+}
+
+// Whether the summary has the numbers of pulses and measurements that have been queued so far.
+spec fn has_every_count(summary: Summary) -> Bool {
+  pulses = Processor.execute.calls.count(call => {
+    call.result is some(some(event)) and event.request is :pulse(_, _)
+  })
+
+  measurements = Processor.execute.calls.count(call => {
+    call.result is some(some(event)) and event.request is :measure(_)
+  })
+
+  summary.pulses == pulses and summary.measurements == measurements
 }
 
 // Whether the processor is as the last instruction left it, or new if there hasn't been one.

@@ -6,11 +6,12 @@ import cli
 import io
 import system
 import ./assembly
-import ./experiment { queued_count }
+import ./experiment
 import ./instructions { Instruction }
 import ./processor { Processor }
 import ./report
 import ./script { BadResult, Script }
+import ./summary { Summary }
 
 // Emulates a laboratory pulse sequencer.
 type Command =
@@ -85,9 +86,11 @@ fn list(file: cli.File) {
   io.with_stdout(add => add(assembly.listing(program)))
 }
 
-// Whether a line has been made and written for each event that has been queued.
+// Whether a line has been made and written for each event that has been queued. `experiment.run`
+// claims that `Summary.add` is called once for each, and those calls are quicker to count.
 spec fn has_every_line() -> Bool {
-  report.add_event.calls.size == queued_count() and Stdout.write.calls.size == queued_count()
+  report.add_event.calls.size == Summary.add.calls.size
+    and Stdout.write.calls.size == Summary.add.calls.size
 }
 
 fn run(file: cli.File, options: RunOptions) {
@@ -99,7 +102,7 @@ fn run(file: cli.File, options: RunOptions) {
   }
 
   claim before report.add_event(_, _, _) {
-    not options.summary and report.add_event.calls.size == queued_count() - 1
+    not options.summary and report.add_event.calls.size == Summary.add.calls.size - 1
   }
 
   // No event is left out or held back, whether the program goes on, halts or is stopped.
@@ -144,6 +147,12 @@ fn perform(command: Command) {
   }
 }
 
+spec fn ends_with_summary() -> Bool {
+  last report.summary_text returned text
+    and last Stdout.write(data) returned _
+    and data == text.bytes
+}
+
 fn main() -> u8 {
   // Output that couldn't be written is never passed off as a run that halted, was late or stopped.
   claim if io.with_stdout failed _ { result == bad_input_code }
@@ -160,6 +169,13 @@ fn main() -> u8 {
         and any read_program(from) returned whole { from == file and program == whole }
     }
   }
+
+  // The summary is the run's own, and its text is the last thing that's printed.
+  claim before report.summary_text(summary) {
+    last experiment.run returned outcome and summary == outcome.summary
+  }
+
+  claim result == bad_input_code or not (experiment.run returned _) or ends_with_summary()
 
   command = cli.read<Command>("pulseq") catch e { return cli.report(e) }
   perform(command) catch e {

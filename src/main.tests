@@ -104,6 +104,17 @@ test "the schedule has every kind of event, and then the summary" with scenarios
   })
 }
 
+test "a tick that needs more than 32 bits is printed in full" with scenarios {
+  with_tool(() => {
+    write_program("wait 0x7f7f7f7f;".repeat(3) + "pulse r0, 1; halt")
+    expect run_command("run program") == CommandResult {
+      stdout: "6417186429 pulse amplitude=0 length=1 phase=0x00000000 margin=6417186425 "
+        + "instruction=3\nplayed: 1 pulse, 0 measurements\n"
+        + "smallest margin: 6,417,186,425 ticks (instruction 3, due at tick 6417186429)\n",
+    }
+  })
+}
+
 test "a long program is run to its end" with scenarios {
   with_tool(() => {
     write_program("wait 0x20202020;".repeat(1024) + "pulse r0, 1; halt")
