@@ -16,6 +16,7 @@ None.
 7. No file, however large, crashes the emulator. One that's bad or too large is refused, with the
    place of the mistake.
 8. A source or a results file means the same whichever line endings it has.
+9. The schedule and summary that I read are those of my whole program, run with my options.
 
 ## Other rules
 - An event that reaches the queue on its own tick is on time, with a margin of 0.

@@ -34,6 +34,7 @@ with their addresses, and examples/echo.seq is a spin echo with phase cycling.
 It exits with 0 if the program halted, 1 if an instruction was late, 2 for a bad command line, a bad
 file or output that couldn't be written, and 3 if the run stopped for another reason.
 
+- In a source or in results, a line ends at LF, CR LF or a lone CR.
 - Results that are left over aren't checked or reported, so the wrong file can run to a halt.
 - Don't change a results file during a run. The run may read some of each version, with no warning.
 - Output to a file or a pipe is buffered, so Ctrl-C can lose the end of the schedule, or all of a
@@ -92,6 +93,11 @@ register; and x's number or the target, as four bytes with the lowest first. Unu
   doesn't begin until one is free.
 - **The margin.** The summary holds the smallest margin of the run, with the tick and the
   instruction of the first event that had it. After a late stop, those are the late instruction's.
+- **Your program, your options, your summary.** What's run is all that was decoded from all of the
+  file that you named, unless that changed while it was read. It's run with your `--max-steps`, and
+  stops for that after exactly so many instructions. The summary counts each queued pulse and
+  measurement once. Unless the exit code is 2, a run's output ends with the text that was made from
+  its own summary. Making that text is only tested.
 - **The processor.** Each instruction computes, branches and takes the ticks that are given above. A
   run follows its program from address 0 until it reaches a `halt`, the program's end, `--max-steps`
   or an instruction that fails, and knows the address where that happened.
@@ -107,16 +113,16 @@ register; and x's number or the target, as four bytes with the lowest first. Unu
 The compiler also checks that a run allocates no memory, apart from reading results and printing.
 
 ## What's only tested
-The proofs are about the emulator, and cover little of the command around it. These are only tested:
-- That the command gives the emulator your whole program and your `--max-steps`, and prints the
-  summary that it gets back.
-- The text of the schedule, the summary and the messages, and the other exit codes. One test
-  compares every line of a million-pulse schedule.
-- The summary's counts of pulses and measurements, and which reason is given for a bad length, a
-  missing result or the end of the clock.
+- The text of the schedule, the summary and the messages, and the other exit codes. Their numbers
+  are read back for generated values, and test/run.sh compares every line of a million-pulse
+  schedule, and of the largest program's.
+- Which reason is given for a bad length, a missing result or the end of the clock.
 - Reading the results, which is compared with a plain reader, and that each measurement takes the
   next one.
 - Which opcode stands for which instruction, which flaw a refusal gives, and `assemble` and `list`.
+  That includes the ranges of numbers, and that line endings don't change what a source means.
+- That a huge file is refused without being read to its end, and that a source exactly at a limit is
+  accepted (test/limits.sh).
 - Fixed memory for the whole command. test/memory.sh expects three million repetitions to take
   within 1 MB of what two do. It's skipped on a machine without GNU time.
 
@@ -124,4 +130,5 @@ Whole runs are also compared with a model that steps one tick at a time.
 
 Measured by hand, examples/echo.seq takes about 550 KB, for two shots or for ten million. The ten
 million, which are 120 million instructions, take under a second with `--summary`, and about 4 s
-with their schedule. The program itself is held in memory whole.
+with their schedule. The program itself is held in memory whole. The worst source that was tried, 8 MB
+of empty lines, takes about 160 MB and 0.2 s to assemble.
