@@ -130,5 +130,5 @@ Whole runs are also compared with a model that steps one tick at a time.
 
 Measured by hand, examples/echo.seq takes about 550 KB, for two shots or for ten million. The ten
 million, which are 120 million instructions, take under a second with `--summary`, and about 4 s
-with their schedule. The program itself is held in memory whole. The worst source that was tried, 8 MB
-of empty lines, takes about 160 MB and 0.2 s to assemble.
+with their schedule. The program itself is held in memory whole. The worst source that was tried, 8
+MB of empty lines, takes about 160 MB and 0.2 s to assemble.
