@@ -17,25 +17,39 @@ None.
    place of the mistake.
 8. A source or a results file means the same whichever line endings it has.
 9. The schedule and summary that I read are those of my whole program, run with my options.
+10. Each bin that I read, printed or by `total`, is exactly the weighted sum of the acquisitions
+    made for it so far. No result is lost, counted twice, put in another bin or wrapped, however the
+    processor stalls.
+11. A branch on a sum waits until every measurement in that sum has finished.
+12. Millions of acquisitions into a set of bins take no more memory than a few into each.
 
 ## Other rules
 - An event that reaches the queue on its own tick is on time, with a margin of 0.
 - The processor has no head start of its own. Both clocks start at tick 0.
 - Any queued event can be late, and counts toward the smallest margin: a pulse, a measurement, or a
-  change of frequency or phase.
+  change of frequency, phase or weight. An acquisition is a measurement in all of these rules.
 - A wait can't be negative, and a pulse or a measurement lasts at least one tick. Otherwise the run
   stops, so that a sweep which passes zero is noticed. The longest is 2^31 - 1 ticks.
 - A run also stops if it goes off the program's end with no `halt`, if a measurement has no result
   left, or if a clock would reach 2^62 ticks.
-- Whatever was queued before a run stops is still played, and the summary is still printed. But a
-  mistake in the results ends the run with no summary.
+- It stops too if `acquire` or `total` names a bin that doesn't exist, if an acquisition would take
+  its bin's sum outside signed 64 bits, or if `total` reads a sum outside signed 32 bits, even into
+  r0. The message names the bin.
+- Whatever was queued before a run stops is still played and summed, and the sums and the summary
+  are still printed. But a mistake in the results ends the run with neither.
+- An instruction that stops the run isn't played or counted, and adds nothing to a bin. Its margin
+  counts only if it was late.
 - If output couldn't be written, that's reported in place of a late instruction or another stop.
 - A measurement that's late and has no result is reported as late.
+- Of an `acquire`'s faults, the first of these is reported: a bad length, a bad bin, lateness, the
+  end of the clock, no result, too large a sum.
 - Results are read as they're needed, so any that are left over aren't checked or reported.
 - A results file mustn't be changed during a run, and the program needn't detect that.
 - Ctrl-C may lose output that's still buffered.
 - Writing to a register that a measurement has yet to fill doesn't stall, and drops that result.
   `measure r0` drops its result too, but still uses one up.
+- An acquisition has the weight that was queued last before it, so a `weight` on the tick that it
+  ends doesn't change it.
 - The oscillator starts with a frequency and a phase of 0.
 - Events on the same tick take effect in the program's order. At most eight can share a tick.
 - If several events share the smallest margin, the first is named.
