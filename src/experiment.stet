@@ -5,13 +5,23 @@ must only panic explicitly
 import ./clock { OutOfTime }
 import ./instructions { Instruction }
 import ./processor { BadLength, Processor }
+import ./receiver { BadBin, BinNumber, Receiver, SumOverflow }
 import ./summary { Summary }
 import ./timeline { Event, Late, Timeline }
 
-pub type Stop = late(Late) | bad_length(i32) | out_of_time | no_result | no_halt | step_limit
+pub type Stop =
+  | late(Late)
+  | bad_length(i32)
+  | bad_bin(i32)
+  | sum_overflow(BinNumber)
+  | out_of_time
+  | no_result
+  | no_halt
+  | step_limit
 
 pub data Outcome {
   summary: Summary,
+  receiver: Receiver,
   stop: Stop?,   // It's none if the program halted.
   address: Int,  // Where the program halted or stopped.
 }
@@ -126,22 +136,24 @@ pub fn run<E>(
     }
 
     address = processor.address
-    instruction = program.get(address) else return Outcome { summary, stop: :no_halt, address }
-    if steps == max_steps { return Outcome { summary, stop: :step_limit, address } }
-    if instruction.op is :halt { return Outcome { summary, stop: none, address } }
+    instruction = program.get(address) else return outcome(processor, summary, :no_halt)
+    if steps == max_steps { return outcome(processor, summary, :step_limit) }
+    if instruction.op is :halt { return outcome(processor, summary, none) }
     steps += 1
 
     queued = processor.execute(instruction, () => next_result() else fail NoResult {}) catch e {
       stop: Stop = match e {
         Late(late) => :late(late)
         BadLength(bad) => :bad_length(bad.ticks)
+        BadBin(bad) => :bad_bin(bad.number)
+        SumOverflow(overflow) => :sum_overflow(overflow.number)
         OutOfTime(_) => :out_of_time
         NoResult(_) => :no_result
         else => fail e
       }
 
       if stop is :late(late) { summary.add_late(address, late) }
-      return Outcome { summary, stop, address }
+      return outcome(processor, summary, stop)
     }
 
     if queued is some(event) {
@@ -149,6 +161,10 @@ pub fn run<E>(
       play(address, event)
     }
   }
+}
+
+fn outcome(processor: Processor, summary: Summary, stop: Stop?) -> Outcome {
+  Outcome { summary, receiver: processor.receiver, stop, address: processor.address }
 }
 
 // How many events have been queued so far.
@@ -163,7 +179,7 @@ spec fn has_every_count(summary: Summary) -> Bool {
   })
 
   measurements = Processor.execute.calls.count(call => {
-    call.result is some(some(event)) and event.request is :measure(_)
+    call.result is some(some(event)) and event.request is :measure(_) | :acquire(_, _)
   })
 
   summary.pulses == pulses and summary.measurements == measurements

@@ -63,3 +63,25 @@ test stop_of {
   "wait 5; measure r1, 1"        => (:no_result, 1)
   "wait 1; measure r1, 1"        => (:late(Late { tick: 1, arrival: 2 }), 1)
 }
+
+// Each of these has no result, as well as the faults that are shown.
+fn first_fault(head_start: Int, bin: Int, length: Int) -> Stop? {
+  run_source("wait {head_start}; set r1, {bin}; acquire r1, {length}").0.stop
+}
+
+test first_fault {
+  0, -1, 0    => :bad_length(0)
+  0, -1, 1    => :bad_bin(-1)
+  0, 16384, 1 => :bad_bin(16384)
+  0, 65536, 1 => :bad_bin(65536)
+  0, 16383, 1 => :late(Late { tick: 0, arrival: 3 })
+  3, 16383, 1 => :no_result
+}
+
+test "`measure` and `acquire` share the results, and only an acquisition is summed" {
+  source = "wait 9; measure r1, 5; acquire r0, 5; acquire r1, 5; measure r2, 5; acquire r1, 5; halt"
+  (outcome, ticks) = run_source(source, [3, 10, 200, 4000, -50])
+  expect ticks == [9, 14, 19, 24, 29] and outcome.summary.measurements == 5
+  expect outcome.receiver.bins[..4].map(bin => (bin.sum, bin.count))
+    == [(10, 1), (0, 0), (0, 0), (150, 2)]
+}

@@ -1,10 +1,11 @@
 // Compares the emulator with a slow model of the machine, which steps one tick at a time. The model
 // has a real queue that a timeline drains, an accumulator for the phase, and results that only
-// reach their registers when their measurements end. It calls none of the emulator's code.
+// reach their registers and bins when their measurements end. It calls none of the emulator's code.
 import random
 import ./experiment { Stop }
 import ./helpers { well_formed }
 import ./instructions { Instruction, Op, Register }
+import ./receiver { BinNumber }
 import ./timeline { Event, Late, Request }
 
 data Queued { address: Int, request: Request, tick: Int, arrival: Int }
@@ -12,12 +13,17 @@ data Queued { address: Int, request: Request, tick: Int, arrival: Int }
 // A measurement that has been queued, and hasn't ended.
 data Listening { register: Int, end: Int, result: Int }
 
+// The same for an acquisition.
+data Acquiring { bin: Int, end: Int, result: Int }
+
 type Model {
   tick: Int = 0,
   phase: Int = 0,
   frequency: Int = 0,
   queue: List<Queued> = [],
   listening: List<Listening> = [],
+  acquiring: List<Acquiring> = [],
+  bins: Map<Int, List<Int>> = Map(),  // What each acquisition that has ended added to its bin.
   played: List<(Int, Event)> = [],
   registers: [Int; 16] = [0; 16],
   cursor: Int = 0,
@@ -35,7 +41,7 @@ fn Model.play_due(edit self) {
   while @queue.first() is some(first) and first.tick == @tick {
     Queued { address, request, tick, arrival } = @queue.remove(0)
     match request {
-      :pulse(_, _) | :measure(_) => {}
+      :pulse(_, _) | :measure(_) | :acquire(_, _) => {}
       :set_frequency(frequency) => @frequency = frequency
       :set_phase(phase) => @phase = phase
       :rotate(angle) => @phase = unsigned(@phase + angle)
@@ -46,6 +52,11 @@ fn Model.play_due(edit self) {
 
   for each in @listening {
     if each.end == @tick { @registers[each.register] = each.result }
+  }
+
+  if @acquiring.first() is some(first) and first.end == @tick {
+    Acquiring { bin, result, .. } = @acquiring.remove(0)
+    @bins.get_or_insert(bin, []).push(result)
   }
 
   now = @tick
@@ -68,7 +79,7 @@ fn Model.store(edit self, register: Int, value: Int) {
 // An event that's late is refused before it can ask for a result.
 fn Model.enqueue(edit self, request: Request, length: Int) fails Stop {
   if @tick > @cursor { fail :late(Late { tick: @cursor, arrival: @tick }) }
-  if request is :measure(_) and @results.is_empty() { fail :no_result }
+  if request is :measure(_) | :acquire(_, _) and @results.is_empty() { fail :no_result }
   @queue.push(Queued { address: @address, request, tick: @cursor, arrival: @tick })
   expect @queue.size <= 8
   @cursor += length
@@ -86,9 +97,11 @@ fn Model.execute(edit self, instruction: Instruction) fails Stop {
   (a, b) = (@registers[left], @registers[right])
   value = signed(b + immediate)
   @pass(if op is :multiply { 4 } else { 1 })
-  if (op is :wait and value < 0) or (op is :pulse | :measure and value < 1) {
+  if (op is :wait and value < 0) or (op is :pulse | :measure | :acquire and value < 1) {
     fail :bad_length(i32(value))
   }
+
+  if op is :acquire and not (0 <= a <= 16_383) { fail :bad_bin(i32(a)) }
 
   var is_taken = false
   match op {
@@ -120,6 +133,10 @@ fn Model.execute(edit self, instruction: Instruction) fails Stop {
     :set_frequency => @enqueue(:set_frequency(u32(unsigned(value))), 0)
     :set_phase => @enqueue(:set_phase(u32(unsigned(value))), 0)
     :rotate => @enqueue(:rotate(u32(unsigned(value))), 0)
+    :acquire => {
+      @enqueue(:acquire(BinNumber(a), u32(value)), value)
+      @acquiring.push(Acquiring { bin: a, end: @cursor, result: @results.remove(0) })
+    }
   }
 
   if is_taken { @pass(2) }
@@ -159,7 +176,7 @@ fn compare(program: [Instruction], results: [i32], max_steps: Size) -> Int? {
 
   var model = Model { results: copy results }
   stop = model.run(program, max_steps)
-  while not model.queue.is_empty() { model.pass(1) }
+  while not model.queue.is_empty() or not model.acquiring.is_empty() { model.pass(1) }
   expect played == model.played
   expect outcome.stop == stop and outcome.address == model.address
 
@@ -169,6 +186,15 @@ fn compare(program: [Instruction], results: [i32], max_steps: Size) -> Int? {
     == margins.min_by(margin => margin.0)
   expect outcome.summary.pulses == model.played.count(((_, event)) => event.request is :pulse(_, _))
   expect outcome.summary.measurements == results.size - model.results.size
+
+  for number, bin in outcome.receiver.bins {
+    if model.bins.get(number) is some(terms) {
+      expect bin.sum == terms.sum() and bin.count == terms.size
+    } else {
+      expect bin.sum == 0 and bin.count == 0
+    }
+  }
+
   played.size
 }
 
@@ -182,8 +208,13 @@ fn busy_loop(edit rng: random.Rng) -> List<Instruction> {
   var program: List<Instruction> = [Instruction { op: :wait, immediate: i32(rng.below(200)) }]
   size = 2 + rng.below(10)
   for _ in 0..size {
-    timed: List<Op> = [:wait, :wait, :pulse, :measure, :rotate, :set_frequency]
-    op = if rng.below(2) == 0 { timed[rng.below(timed.size)] } else { Op.all[1 + rng.below(20)] }
+    timed: List<Op> = [:wait, :wait, :pulse, :measure, :rotate, :set_frequency, :acquire]
+    op = if rng.below(2) == 0 {
+      timed[rng.below(timed.size)]
+    } else {
+      Op.all[1 + rng.below(Op.all.size - 1)]
+    }
+
     program.push(Instruction {
       op,
       destination: Register(rng.below(4)),

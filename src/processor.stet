@@ -5,6 +5,7 @@ must only panic explicitly
 
 import ./clock { OutOfTime, Tick }
 import ./instructions { Instruction, Op, Register, register_count }
+import ./receiver { BadBin, Receiver, SumOverflow, bin_number }
 import ./timeline { Event, Late, Request, Timeline }
 
 // What a jump, or a branch that's taken, costs on top of its own ticks.
@@ -17,6 +18,7 @@ pub type Processor {
   pub readonly address: Int = 0,  // The next instruction's, or after a failure, the failed one's.
   pub readonly now: Tick = 0,
   pub readonly timeline: Timeline = Timeline(),
+  pub readonly receiver: Receiver = Receiver(),
 
   // A measurement's result is stored as soon as it's queued, but can't be read until `ready_at`.
   registers: [i32; register_count] = [0; register_count],
@@ -50,7 +52,7 @@ pub inline fn Processor.execute<E>(
 
   spec prior = old self
   spec x = x_of(prior, instruction)
-  spec moved = if instruction.op is :wait | :pulse | :measure { x } else { 0 }
+  spec moved = if instruction.op is :wait | :pulse | :measure | :acquire { x } else { 0 }
   spec writes = instruction.op is :measure or computed(prior, instruction) is not none
   spec finish = earliest_start(prior, instruction) + ticks_of(prior, instruction)
 
@@ -136,6 +138,7 @@ pub inline fn Processor.execute<E>(
   claim (fails Late)
     == (makes_event(instruction.op)
       and has_valid_length(instruction.op, x)
+      and has_valid_bin(prior, instruction)
       and prior.timeline.cursor < finish < 1 << 62)
   claim if fails Late(late) {
     late.tick == prior.timeline.cursor and late.arrival == finish
@@ -149,14 +152,25 @@ pub inline fn Processor.execute<E>(
     Timeline.submit never failed Late(_)
   }
 
-  // Otherwise it only fails for a bad length, the end of the clock or a measurement's result.
+  // Otherwise it only fails for a bad length, a bad bin, the end of the clock or a measurement's
+  // result.
   claim (fails BadLength) == (not has_valid_length(instruction.op, x) and finish < 1 << 62)
   claim if fails BadLength(bad) { bad.ticks == x }
+  claim (fails BadBin)
+    == (not has_valid_bin(prior, instruction)
+      and has_valid_length(instruction.op, x)
+      and finish < 1 << 62)
+  claim if fails BadBin(bad) { bad.number == bin_of(prior, instruction) }
   claim if fails OutOfTime(_) {
     finish >= 1 << 62 or prior.timeline.cursor + moved >= 1 << 62
   }
 
-  claim succeeds or fails Late or fails BadLength or fails OutOfTime or instruction.op is :measure
+  claim succeeds
+    or fails Late
+    or fails BadLength
+    or fails BadBin
+    or fails OutOfTime
+    or instruction.op is :measure | :acquire
 
   // A failure leaves the address at the instruction that caused it.
   claim if fails { @address == old @address }
@@ -197,6 +211,12 @@ pub inline fn Processor.execute<E>(
     :set_frequency => event = @timeline.submit(:set_frequency(u32.wrap(value)), @now)
     :set_phase => event = @timeline.submit(:set_phase(u32.wrap(value)), @now)
     :rotate => event = @timeline.submit(:rotate(u32.wrap(value)), @now)
+    :acquire => {
+      length = length_of(value, shortest: 1)
+      bin = bin_number(a)
+      event = @timeline.submit(:acquire(bin, length), @now)
+      @receiver.add(bin, next_result())
+    }
   }
 
   if jumps { @now = clock.after(@now, jump_ticks) }
@@ -223,15 +243,23 @@ spec fn x_of(processor: Processor, instruction: Instruction) -> i32 {
 }
 
 spec fn makes_event(op: Op) -> Bool {
-  op is :pulse | :measure | :set_frequency | :set_phase | :rotate
+  op is :pulse | :measure | :set_frequency | :set_phase | :rotate | :acquire
 }
 
 spec fn has_valid_length(op: Op, x: i32) -> Bool {
   match op {
     :wait => x >= 0
-    :pulse | :measure => x >= 1
+    :pulse | :measure | :acquire => x >= 1
     else => true
   }
+}
+
+spec fn bin_of(processor: Processor, instruction: Instruction) -> i32? {
+  if instruction.op is :acquire { processor.registers[instruction.left] } else { none }
+}
+
+spec fn has_valid_bin(processor: Processor, instruction: Instruction) -> Bool {
+  if bin_of(processor, instruction) is some(bin) { 0 <= bin < 16_384 } else { true }
 }
 
 spec fn asks_for(processor: Processor, instruction: Instruction, request: Request) -> Bool {
@@ -245,6 +273,8 @@ spec fn asks_for(processor: Processor, instruction: Instruction, request: Reques
     :set_frequency(frequency) => op is :set_frequency and frequency == u32.wrap(x)
     :set_phase(phase) => op is :set_phase and phase == u32.wrap(x)
     :rotate(angle) => op is :rotate and angle == u32.wrap(x)
+    :acquire(bin, length) =>
+      bin == bin_of(processor, instruction) and op is :acquire and length == x
   }
 }
 

@@ -3,6 +3,7 @@
 import ./assembly
 import ./experiment { Stop }
 import ./instructions { Instruction }
+import ./receiver { bin_count }
 import ./summary { Summary }
 import ./timeline { Event }
 
@@ -15,6 +16,7 @@ pub fn add_event(edit out: Text, address: Int, event: Event) {
     :set_frequency(frequency) => out.add("freq step=0x{frequency.hex(8)}")
     :set_phase(_) => out.add("phase")
     :rotate(angle) => out.add("rotate angle=0x{angle.hex(8)}")
+    :acquire(bin, length) => out.add("acquire bin={bin} length={length}")
   }
 
   out.add(" phase=0x{event.phase.hex(8)} margin={event.margin()} instruction={address}\n")
@@ -38,6 +40,8 @@ pub fn stop_text(stop: Stop, program: [Instruction], address: Int) -> Text {
       "{name} is late: it was due at tick {late.tick}, but reached the queue at tick {late.arrival}"
     }
     :bad_length(ticks) => "{name} can't last for {Int(ticks).with_noun("tick")}"
+    :bad_bin(bin) => "{name} names bin {bin}, but the bins are numbered from 0 to {bin_count - 1}"
+    :sum_overflow(bin) => "{name} would take the sum of bin {bin} outside signed 64 bits"
     :out_of_time => "{name} goes past the clock's last tick"
     :no_result => "{name} needs a measurement result, and --results has none for it"
     :no_halt => "the program ran off its end at {name}, with no halt"

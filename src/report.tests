@@ -25,6 +25,7 @@ test "so does a line of the schedule" (address: Size, event: Event) {
     :pulse(amplitude, length) => [amplitude, length]
     :measure(number) | :set_frequency(number) | :rotate(number) => [number]
     :set_phase(_) => []
+    :acquire(bin, length) => [bin, length]
   }
 
   expect numbers_in(line)
@@ -35,6 +36,8 @@ test "so does the reason for a stop" (address: Size, stop: Stop) {
   reason: List<Int> = match stop {
     :late(late) => [late.tick, late.arrival]
     :bad_length(ticks) => [ticks]
+    :bad_bin(bin) => [bin, 0, 16_383]
+    :sum_overflow(bin) => [bin, 64]
     :out_of_time | :no_result | :no_halt | :step_limit => []
   }
 

@@ -31,7 +31,7 @@ pub fn Summary.add(edit self, address: Int, event: Event) {
     == old @margins + [Margin { ticks: event.tick - event.arrival, address, tick: event.tick }]
 
   if event.request is :pulse(_, _) { @pulses += 1 }
-  if event.request is :measure(_) { @measurements += 1 }
+  if event.request is :measure(_) | :acquire(_, _) { @measurements += 1 }
   @add_margin(Margin { ticks: event.margin(), address, tick: event.tick })
 }
 

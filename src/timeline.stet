@@ -7,6 +7,7 @@ must not panic
 import ./clock { OutOfTime, Tick }
 import ./oscillator { Oscillator, Phase }
 import ./queue { Queue }
+import ./receiver { BinNumber }
 
 pub type Request =
   | pulse(amplitude: i32, length: u32)
@@ -14,10 +15,11 @@ pub type Request =
   | set_frequency(Phase)
   | set_phase(Phase)
   | rotate(Phase)
+  | acquire(bin: BinNumber, length: u32)
 
 pub fn Request.length(self) -> u32 {
   match self {
-    :pulse(_, length) | :measure(length) => length
+    :pulse(_, length) | :measure(length) | :acquire(_, length) => length
     :set_frequency(_) | :set_phase(_) | :rotate(_) => 0
   }
 }
@@ -68,7 +70,7 @@ pub fn Timeline.submit(edit self, request: Request, arrival: Tick) -> Event fail
     frequency = old @oscillator.frequency
     result.phase == @oscillator.phase_at(result.tick)
       and (result.phase, @oscillator.frequency) == match request {
-        :pulse(_, _) | :measure(_) => (phase, frequency)
+        :pulse(_, _) | :measure(_) | :acquire(_, _) => (phase, frequency)
         :set_frequency(new) => (phase, new)
         :set_phase(new) => (new, frequency)
         :rotate(angle) => (phase +% angle, frequency)
@@ -80,7 +82,7 @@ pub fn Timeline.submit(edit self, request: Request, arrival: Tick) -> Event fail
   @cursor = clock.after(tick, request.length())
   @queue.push(arrival, tick)
   match request {
-    :pulse(_, _) | :measure(_) => {}
+    :pulse(_, _) | :measure(_) | :acquire(_, _) => {}
     :set_frequency(frequency) => @oscillator.set_frequency(tick, frequency)
     :set_phase(phase) => @oscillator.set_phase(tick, phase)
     :rotate(angle) => @oscillator.rotate(tick, angle)

@@ -1,0 +1,30 @@
+// The receiver sums the results of acquisitions, each in its own bin. Nothing can cancel an
+// acquisition that's queued, so its result is added at once.
+
+must only panic explicitly
+
+pub const bin_count = 16_384
+
+pub type BinNumber = Int where 0 <= it < bin_count
+
+// An instruction named a bin that doesn't exist.
+pub data BadBin { number: i32 }
+
+// An acquisition would have taken this bin's sum outside 64 bits.
+pub data SumOverflow { number: BinNumber }
+
+pub fn bin_number(number: i32) -> BinNumber fails BadBin {
+  BinNumber.of(number) else fail BadBin { number }
+}
+
+pub data Bin { sum: Int = 0, count: Int = 0 }
+
+pub type Receiver { pub readonly bins: [Bin; bin_count] = [Bin {}; bin_count] }
+
+pub fn Receiver.new() -> Receiver { Receiver {} }
+
+pub fn Receiver.add(edit self, number: BinNumber, measured: i32) fails SumOverflow {
+  edit bin = @bins[number]
+  bin.sum = bin.sum.checked_add(measured) else fail SumOverflow { number }
+  bin.count += 1
+}
