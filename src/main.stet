@@ -87,10 +87,11 @@ fn list(file: cli.File) {
 }
 
 // Whether a line has been made and written for each event that has been queued. `experiment.run`
-// claims that `Summary.add` is called once for each, and those calls are quicker to count.
+// claims that `Summary.add` is called once for each, and those calls are quicker to count. The only
+// other lines before the summary are those of the bins.
 spec fn has_every_line() -> Bool {
   report.add_event.calls.size == Summary.add.calls.size
-    and Stdout.write.calls.size == Summary.add.calls.size
+    and Stdout.write.calls.size == Summary.add.calls.size + report.add_bin.calls.size
 }
 
 fn run(file: cli.File, options: RunOptions) {
@@ -127,6 +128,13 @@ fn run(file: cli.File, options: RunOptions) {
         add(line)
       },
     )
+
+    for number, bin in outcome.receiver.bins {
+      if bin.count == 0 { continue }
+      line.clear()
+      report.add_bin(edit line, number, bin)
+      add(line)
+    }
 
     add(report.summary_text(outcome.summary))
     if outcome.stop is some(stop) {

@@ -253,6 +253,41 @@ test "a bad command line isn't taken for a late or a stopped run" with scenarios
   })
 }
 
+test "each bin that was used is printed before the summary, lowest first" with scenarios {
+  with_tool(() => {
+    write_program("wait 20; set r1, 1000; acquire r1, 4; acquire r0, 2; acquire r0, 1; halt")
+    schedule = "20 acquire bin=1000 length=4 phase=0x00000000 margin=17 instruction=2\n"
+      + "24 acquire bin=0 length=2 phase=0x00000000 margin=20 instruction=3\n"
+      + "26 acquire bin=0 length=1 phase=0x00000000 margin=21 instruction=4\n"
+    ending = "bin 0 sum=0 count=2\nbin 1000 sum=-12480 count=1\n"
+      + "played: 0 pulses, 3 measurements\n"
+      + "smallest margin: 17 ticks (instruction 2, due at tick 20)\n"
+    expect run_command("run program --results -", input: "-12480 7 -7")
+      == CommandResult { stdout: schedule + ending }
+    expect run_command("run program --results - --summary", input: "-12480 7 -7")
+      == CommandResult { stdout: ending }
+
+    // After a mistake in the results, there are no sums either.
+    expect run_command("run program --results - --summary", input: "-12480 7 x")
+      == refusal("--results: line 1: expected a decimal number that fits in 32 bits")
+  })
+}
+
+test "a bin that doesn't exist stops the run, and the sums so far are printed" with scenarios {
+  with_tool(() => {
+    write_program("wait 20; set r1, 16384; sub r2, r1, 1; acquire r2, 4; acquire r1, 4; halt")
+    expect run_command("run program --results -", input: "-6 8\n") == CommandResult {
+      exit_code: 3,
+      stdout: "20 acquire bin=16383 length=4 phase=0x00000000 margin=16 instruction=3\n"
+        + "bin 16383 sum=-6 count=1\n"
+        + "played: 0 pulses, 1 measurement\n"
+        + "smallest margin: 16 ticks (instruction 3, due at tick 20)\n",
+      stderr: "pulseq: instruction 4 (acquire r1, 4) names bin 16384, "
+        + "but the bins are numbered from 0 to 16383\n",
+    }
+  })
+}
+
 const examples = embed "../examples/"
 
 test "the examples end as README.md says" with scenarios {

@@ -1,9 +1,9 @@
-// The words of the schedule, the summary and the reasons for stopping.
+// The words of the schedule, the sums, the summary and the reasons for stopping.
 
 import ./assembly
 import ./experiment { Stop }
 import ./instructions { Instruction }
-import ./receiver { bin_count }
+import ./receiver { Bin, BinNumber, bin_count }
 import ./summary { Summary }
 import ./timeline { Event }
 
@@ -20,6 +20,11 @@ pub fn add_event(edit out: Text, address: Int, event: Event) {
   }
 
   out.add(" phase=0x{event.phase.hex(8)} margin={event.margin()} instruction={address}\n")
+}
+
+// Appends one line of the sums.
+pub fn add_bin(edit out: Text, number: BinNumber, bin: Bin) {
+  out.add("bin {number} sum={bin.sum} count={bin.count}\n")
 }
 
 pub fn summary_text(summary: Summary) -> Text {

@@ -32,6 +32,12 @@ test "so does a line of the schedule" (address: Size, event: Event) {
     == [event.tick] + asked + [event.phase, event.tick - event.arrival, address]
 }
 
+test "so does a line of the sums, with no commas" (number: BinNumber, bin: Bin) {
+  var line = ""
+  add_bin(edit line, number, bin)
+  expect numbers_in(line) == [number, bin.sum, bin.count] and not line.has(',')
+}
+
 test "so does the reason for a stop" (address: Size, stop: Stop) {
   reason: List<Int> = match stop {
     :late(late) => [late.tick, late.arrival]
