@@ -85,3 +85,17 @@ test "`measure` and `acquire` share the results, and only an acquisition is summ
   expect outcome.receiver.bins[..4].map(bin => (bin.sum, bin.count))
     == [(10, 1), (0, 0), (0, 0), (150, 2)]
 }
+
+test "an acquisition that overflows isn't played, counted or summed, and has no margin" {
+  source = "wait 6; set r1, 5; weight -0x80000000; acquire r1, 1; wait 0; acquire r1, 1; halt"
+  (outcome, ticks) = run_source(source, [-2147483648, -2147483648])
+  expect outcome.stop == :sum_overflow(5) and outcome.address == 5
+  expect ticks == [6, 6] and outcome.summary.measurements == 1
+  expect outcome.receiver.bins[5].sum == 1 << 62 and outcome.receiver.bins[5].count == 1
+  expect outcome.summary.smallest == Margin { ticks: 2, address: 3, tick: 6 }
+}
+
+test "a weight takes a slot, and can be late" {
+  (outcome, ticks) = run_source("wait 1000; again: weight 2; jump again")
+  expect ticks.size == 8 and outcome.stop == :late(Late { tick: 1000, arrival: 1001 })
+}

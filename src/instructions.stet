@@ -45,11 +45,12 @@ pub table Op    | code: u8 | mnemonic: Str | ticks: u8 | operands: [Operand] {
   set_phase     | 0x24     | "phase"       | 1         | [:value]
   rotate        | 0x25     | "rotate"      | 1         | [:value]
   acquire       | 0x26     | "acquire"     | 1         | [:left, :value]
+  set_weight    | 0x27     | "weight"      | 1         | [:value]
 }
 
 // Whether it puts an event in the queue. A wait only moves the cursor, so it needs no slot.
 pub fn Op.is_queued(self) -> Bool {
-  self is :pulse | :measure | :set_frequency | :set_phase | :rotate | :acquire
+  self is :pulse | :measure | :set_frequency | :set_phase | :rotate | :acquire | :set_weight
 }
 
 pub fn Op.takes_angle(self) -> Bool { self is :set_frequency | :set_phase | :rotate }
@@ -209,7 +210,7 @@ spec fn is_valid(word: [u8], program_size: Int) -> Bool {
     0x10 => rd == 0 and ra == 0 and rb == 0 and has_target
     0x11..=0x14 => rd == 0 and has_target
     0x21 | 0x26 => rd == 0
-    0x20 | 0x23..=0x25 => rd == 0 and ra == 0
+    0x20 | 0x23..=0x25 | 0x27 => rd == 0 and ra == 0
     else => false
   }
 }

@@ -288,6 +288,77 @@ test "a bin that doesn't exist stops the run, and the sums so far are printed" w
   })
 }
 
+test "a phase cycle is summed with its sign" with scenarios {
+  with_tool(() => {
+    write_program(
+      "wait 30; set r1, 2; set r2, 50; set r6, 1; set r7, 2; freq 0x01000000;"
+        + "shot: weight r6; pulse r2, 8; set r4, 0;"
+        + "echo: acquire r4, 4; wait 2; add r4, r4, 1; bne r4, r7, echo;"
+        + "wait 20; rotate 0x40000000; rotate 0x40000000; sub r6, r0, r6;"
+        + "sub r1, r1, 1; bne r1, r0, shot; halt"
+    )
+
+    output = """
+      30 freq step=0x01000000 phase=0x00000000 margin=24 instruction=5
+      30 weight factor=1 phase=0x00000000 margin=23 instruction=6
+      30 pulse amplitude=50 length=8 phase=0x00000000 margin=22 instruction=7
+      38 acquire bin=0 length=4 phase=0x08000000 margin=28 instruction=9
+      44 acquire bin=1 length=4 phase=0x0e000000 margin=28 instruction=9
+      70 rotate angle=0x40000000 phase=0x68000000 margin=49 instruction=14
+      70 rotate angle=0x40000000 phase=0xa8000000 margin=48 instruction=15
+      70 weight factor=-1 phase=0xa8000000 margin=42 instruction=6
+      70 pulse amplitude=50 length=8 phase=0xa8000000 margin=39 instruction=7
+      78 acquire bin=0 length=4 phase=0xb0000000 margin=45 instruction=9
+      84 acquire bin=1 length=4 phase=0xb6000000 margin=45 instruction=9
+      110 rotate angle=0x40000000 phase=0x10000000 margin=66 instruction=14
+      110 rotate angle=0x40000000 phase=0x50000000 margin=65 instruction=15
+      bin 0 sum=80 count=2
+      bin 1 sum=50 count=2
+      played: 2 pulses, 4 measurements
+      smallest margin: 22 ticks (instruction 7, due at tick 30)
+      """
+
+    expect run_command("run program --results -", input: "140 125 60 75\n")
+      == CommandResult { stdout: "{output}\n" }
+  })
+}
+
+test "a weight of 0 still counts, and a late acquisition adds nothing" with scenarios {
+  with_tool(() => {
+    write_program("wait 7; weight 0; acquire r0, 2; weight 3; acquire r0, 1; jump 4")
+    output = """
+      7 weight factor=0 phase=0x00000000 margin=5 instruction=1
+      7 acquire bin=0 length=2 phase=0x00000000 margin=4 instruction=2
+      9 weight factor=3 phase=0x00000000 margin=5 instruction=3
+      9 acquire bin=0 length=1 phase=0x00000000 margin=4 instruction=4
+      10 acquire bin=0 length=1 phase=0x00000000 margin=1 instruction=4
+      bin 0 sum=90 count=3
+      played: 0 pulses, 3 measurements
+      smallest margin: -2 ticks (instruction 4, due at tick 11)
+      """
+
+    expect run_command("run program --results -", input: "5 10 20 40 80\n") == CommandResult {
+      exit_code: 1,
+      stdout: "{output}\n",
+      stderr: "pulseq: instruction 4 (acquire r0, 1) is late: "
+        + "it was due at tick 11, but reached the queue at tick 13\n",
+    }
+  })
+}
+
+test "a sum can reach the end of 64 bits, and going past it stops the run" with scenarios {
+  with_tool(() => {
+    write_program("wait 50; set r1, 1; shl r1, r1, 31; weight r1; acquire r0, 10; jump 4")
+    expect run_command("run program --results - --summary", input: "2147483647 2147483647 2 1\n")
+      == CommandResult {
+        exit_code: 3,
+        stdout: "bin 0 sum=-9223372036854775808 count=3\nplayed: 0 pulses, 3 measurements\n"
+          + "smallest margin: 45 ticks (instruction 4, due at tick 50)\n",
+        stderr: "pulseq: instruction 4 (acquire r0, 10) would take the sum of bin 0 outside signed 64 bits\n",
+      }
+  })
+}
+
 const examples = embed "../examples/"
 
 test "the examples end as README.md says" with scenarios {

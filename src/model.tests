@@ -13,13 +13,14 @@ data Queued { address: Int, request: Request, tick: Int, arrival: Int }
 // A measurement that has been queued, and hasn't ended.
 data Listening { register: Int, end: Int, result: Int }
 
-// The same for an acquisition.
-data Acquiring { bin: Int, end: Int, result: Int }
+// The same for an acquisition. It has no weight until it starts.
+data Acquiring { bin: Int, end: Int, result: Int, weight: Int? = none }
 
 type Model {
   tick: Int = 0,
   phase: Int = 0,
   frequency: Int = 0,
+  weight: Int = 1,
   queue: List<Queued> = [],
   listening: List<Listening> = [],
   acquiring: List<Acquiring> = [],
@@ -38,13 +39,20 @@ fn signed(n: Int) -> Int { unsigned(n + turn / 2) - turn / 2 }
 
 // The timeline's work for the current tick.
 fn Model.play_due(edit self) {
+  if @acquiring.first() is some(first) and first.end == @tick {
+    Acquiring { bin, result, weight, .. } = @acquiring.remove(0)
+    @bins.get_or_insert(bin, []).push(result * (weight else panic("it never started")))
+  }
+
   while @queue.first() is some(first) and first.tick == @tick {
     Queued { address, request, tick, arrival } = @queue.remove(0)
     match request {
-      :pulse(_, _) | :measure(_) | :acquire(_, _) => {}
+      :pulse(_, _) | :measure(_) => {}
       :set_frequency(frequency) => @frequency = frequency
       :set_phase(phase) => @phase = phase
       :rotate(angle) => @phase = unsigned(@phase + angle)
+      :acquire(_, _) => @acquiring[0].weight = @weight
+      :set_weight(weight) => @weight = weight
     }
 
     @played.push((address, Event { request, tick, arrival, phase: u32(@phase) }))
@@ -52,11 +60,6 @@ fn Model.play_due(edit self) {
 
   for each in @listening {
     if each.end == @tick { @registers[each.register] = each.result }
-  }
-
-  if @acquiring.first() is some(first) and first.end == @tick {
-    Acquiring { bin, result, .. } = @acquiring.remove(0)
-    @bins.get_or_insert(bin, []).push(result)
   }
 
   now = @tick
@@ -71,6 +74,22 @@ fn Model.pass(edit self, ticks: Int) {
   }
 }
 
+// Lets all that's queued play, and every acquisition end.
+fn Model.finish(edit self) {
+  while not @queue.is_empty() or not @acquiring.is_empty() { @pass(1) }
+}
+
+fn Model.sum_of(self, bin: Int) -> i128 {
+  @bins.get(bin).map(terms => terms.sum(term => i128(term))) else 0
+}
+
+// Whether one more acquisition would overflow its bin, once all that's before it has played.
+fn Model.would_overflow(self, bin: Int, result: Int) -> Bool {
+  var ahead = copy self
+  ahead.finish()
+  Int.of(ahead.sum_of(bin) + result * ahead.weight) is none
+}
+
 fn Model.store(edit self, register: Int, value: Int) {
   @listening.retain(each => each.register != register)
   if register != 0 { @registers[register] = signed(value) }
@@ -80,6 +99,11 @@ fn Model.store(edit self, register: Int, value: Int) {
 fn Model.enqueue(edit self, request: Request, length: Int) fails Stop {
   if @tick > @cursor { fail :late(Late { tick: @cursor, arrival: @tick }) }
   if request is :measure(_) | :acquire(_, _) and @results.is_empty() { fail :no_result }
+  if request is :acquire(bin, _) {
+    if @would_overflow(bin, @results[0]) { fail :sum_overflow(bin) }
+    @acquiring.push(Acquiring { bin, end: @cursor + length, result: @results.remove(0) })
+  }
+
   @queue.push(Queued { address: @address, request, tick: @cursor, arrival: @tick })
   expect @queue.size <= 8
   @cursor += length
@@ -133,10 +157,8 @@ fn Model.execute(edit self, instruction: Instruction) fails Stop {
     :set_frequency => @enqueue(:set_frequency(u32(unsigned(value))), 0)
     :set_phase => @enqueue(:set_phase(u32(unsigned(value))), 0)
     :rotate => @enqueue(:rotate(u32(unsigned(value))), 0)
-    :acquire => {
-      @enqueue(:acquire(BinNumber(a), u32(value)), value)
-      @acquiring.push(Acquiring { bin: a, end: @cursor, result: @results.remove(0) })
-    }
+    :acquire => @enqueue(:acquire(BinNumber(a), u32(value)), value)
+    :set_weight => @enqueue(:set_weight(i32(value)), 0)
   }
 
   if is_taken { @pass(2) }
@@ -176,7 +198,7 @@ fn compare(program: [Instruction], results: [i32], max_steps: Size) -> Int? {
 
   var model = Model { results: copy results }
   stop = model.run(program, max_steps)
-  while not model.queue.is_empty() or not model.acquiring.is_empty() { model.pass(1) }
+  model.finish()
   expect played == model.played
   expect outcome.stop == stop and outcome.address == model.address
 
@@ -189,7 +211,7 @@ fn compare(program: [Instruction], results: [i32], max_steps: Size) -> Int? {
 
   for number, bin in outcome.receiver.bins {
     if model.bins.get(number) is some(terms) {
-      expect bin.sum == terms.sum() and bin.count == terms.size
+      expect bin.sum == model.sum_of(number) and bin.count == terms.size
     } else {
       expect bin.sum == 0 and bin.count == 0
     }
@@ -208,7 +230,16 @@ fn busy_loop(edit rng: random.Rng) -> List<Instruction> {
   var program: List<Instruction> = [Instruction { op: :wait, immediate: i32(rng.below(200)) }]
   size = 2 + rng.below(10)
   for _ in 0..size {
-    timed: List<Op> = [:wait, :wait, :pulse, :measure, :rotate, :set_frequency, :acquire]
+    timed: List<Op> = [
+      :wait,
+      :wait,
+      :pulse,
+      :measure,
+      :rotate,
+      :set_frequency,
+      :acquire,
+      :set_weight,
+    ]
     op = if rng.below(2) == 0 {
       timed[rng.below(timed.size)]
     } else {

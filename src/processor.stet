@@ -217,6 +217,10 @@ pub inline fn Processor.execute<E>(
       event = @timeline.submit(:acquire(bin, length), @now)
       @receiver.add(bin, next_result())
     }
+    :set_weight => {
+      event = @timeline.submit(:set_weight(value), @now)
+      @receiver.set_weight(value)
+    }
   }
 
   if jumps { @now = clock.after(@now, jump_ticks) }
@@ -243,7 +247,7 @@ spec fn x_of(processor: Processor, instruction: Instruction) -> i32 {
 }
 
 spec fn makes_event(op: Op) -> Bool {
-  op is :pulse | :measure | :set_frequency | :set_phase | :rotate | :acquire
+  op is :pulse | :measure | :set_frequency | :set_phase | :rotate | :acquire | :set_weight
 }
 
 spec fn has_valid_length(op: Op, x: i32) -> Bool {
@@ -273,6 +277,7 @@ spec fn asks_for(processor: Processor, instruction: Instruction, request: Reques
     :set_frequency(frequency) => op is :set_frequency and frequency == u32.wrap(x)
     :set_phase(phase) => op is :set_phase and phase == u32.wrap(x)
     :rotate(angle) => op is :rotate and angle == u32.wrap(x)
+    :set_weight(weight) => op is :set_weight and weight == x
     :acquire(bin, length) =>
       bin == bin_of(processor, instruction) and op is :acquire and length == x
   }

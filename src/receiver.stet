@@ -1,5 +1,6 @@
-// The receiver sums the results of acquisitions, each in its own bin. Nothing can cancel an
-// acquisition that's queued, so its result is added at once.
+// The receiver keeps a weighted sum of acquisitions' results in each of its bins. Events play in
+// the order that they're queued, and nothing can cancel one, so a weight or a result is applied at
+// once.
 
 must only panic explicitly
 
@@ -19,12 +20,18 @@ pub fn bin_number(number: i32) -> BinNumber fails BadBin {
 
 pub data Bin { sum: Int = 0, count: Int = 0 }
 
-pub type Receiver { pub readonly bins: [Bin; bin_count] = [Bin {}; bin_count] }
+pub type Receiver {
+  pub readonly weight: i32 = 1,
+  pub readonly bins: [Bin; bin_count] = [Bin {}; bin_count],
+}
 
 pub fn Receiver.new() -> Receiver { Receiver {} }
 
+pub fn Receiver.set_weight(edit self, weight: i32) { @weight = weight }
+
 pub fn Receiver.add(edit self, number: BinNumber, measured: i32) fails SumOverflow {
+  weighted = Int(measured) * @weight
   edit bin = @bins[number]
-  bin.sum = bin.sum.checked_add(measured) else fail SumOverflow { number }
+  bin.sum = bin.sum.checked_add(weighted) else fail SumOverflow { number }
   bin.count += 1
 }

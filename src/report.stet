@@ -17,6 +17,7 @@ pub fn add_event(edit out: Text, address: Int, event: Event) {
     :set_phase(_) => out.add("phase")
     :rotate(angle) => out.add("rotate angle=0x{angle.hex(8)}")
     :acquire(bin, length) => out.add("acquire bin={bin} length={length}")
+    :set_weight(weight) => out.add("weight factor={weight}")
   }
 
   out.add(" phase=0x{event.phase.hex(8)} margin={event.margin()} instruction={address}\n")

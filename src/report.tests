@@ -26,6 +26,7 @@ test "so does a line of the schedule" (address: Size, event: Event) {
     :measure(number) | :set_frequency(number) | :rotate(number) => [number]
     :set_phase(_) => []
     :acquire(bin, length) => [bin, length]
+    :set_weight(weight) => [weight]
   }
 
   expect numbers_in(line)

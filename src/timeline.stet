@@ -16,11 +16,12 @@ pub type Request =
   | set_phase(Phase)
   | rotate(Phase)
   | acquire(bin: BinNumber, length: u32)
+  | set_weight(i32)
 
 pub fn Request.length(self) -> u32 {
   match self {
     :pulse(_, length) | :measure(length) | :acquire(_, length) => length
-    :set_frequency(_) | :set_phase(_) | :rotate(_) => 0
+    :set_frequency(_) | :set_phase(_) | :rotate(_) | :set_weight(_) => 0
   }
 }
 
@@ -70,7 +71,7 @@ pub fn Timeline.submit(edit self, request: Request, arrival: Tick) -> Event fail
     frequency = old @oscillator.frequency
     result.phase == @oscillator.phase_at(result.tick)
       and (result.phase, @oscillator.frequency) == match request {
-        :pulse(_, _) | :measure(_) | :acquire(_, _) => (phase, frequency)
+        :pulse(_, _) | :measure(_) | :acquire(_, _) | :set_weight(_) => (phase, frequency)
         :set_frequency(new) => (phase, new)
         :set_phase(new) => (new, frequency)
         :rotate(angle) => (phase +% angle, frequency)
@@ -82,7 +83,7 @@ pub fn Timeline.submit(edit self, request: Request, arrival: Tick) -> Event fail
   @cursor = clock.after(tick, request.length())
   @queue.push(arrival, tick)
   match request {
-    :pulse(_, _) | :measure(_) | :acquire(_, _) => {}
+    :pulse(_, _) | :measure(_) | :acquire(_, _) | :set_weight(_) => {}
     :set_frequency(frequency) => @oscillator.set_frequency(tick, frequency)
     :set_phase(phase) => @oscillator.set_phase(tick, phase)
     :rotate(angle) => @oscillator.rotate(tick, angle)
