@@ -69,7 +69,7 @@ fn expect_exact_or_refused(number: Int) {
   for start in [
     "set r1,", "add r1, r2,", "sub r1, r2,", "mul r1, r2,", "and r1, r2,", "or r1, r2,",
     "xor r1, r2,", "shl r1, r2,", "shr r1, r2,", "wait", "pulse r1,", "measure r1,",
-    "freq", "phase", "rotate", "acquire r1,", "weight",
+    "freq", "phase", "rotate", "acquire r1,", "weight", "total r1,",
   ] {
     lowest_hex = if start is "freq" | "phase" | "rotate" { -0xffffffff } else { -0x80000000 }
     for (digits, fits) in [

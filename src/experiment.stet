@@ -5,7 +5,7 @@ must only panic explicitly
 import ./clock { OutOfTime }
 import ./instructions { Instruction }
 import ./processor { BadLength, Processor }
-import ./receiver { BadBin, BinNumber, Receiver, SumOverflow }
+import ./receiver { BadBin, BinNumber, Receiver, SumOverflow, WideSum }
 import ./summary { Summary }
 import ./timeline { Event, Late, Timeline }
 
@@ -14,6 +14,7 @@ pub type Stop =
   | bad_length(i32)
   | bad_bin(i32)
   | sum_overflow(BinNumber)
+  | wide_sum(BinNumber)
   | out_of_time
   | no_result
   | no_halt
@@ -147,6 +148,7 @@ pub fn run<E>(
         BadLength(bad) => :bad_length(bad.ticks)
         BadBin(bad) => :bad_bin(bad.number)
         SumOverflow(overflow) => :sum_overflow(overflow.number)
+        WideSum(wide) => :wide_sum(wide.number)
         OutOfTime(_) => :out_of_time
         NoResult(_) => :no_result
         else => fail e

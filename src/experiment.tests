@@ -99,3 +99,18 @@ test "a weight takes a slot, and can be late" {
   (outcome, ticks) = run_source("wait 1000; again: weight 2; jump again")
   expect ticks.size == 8 and outcome.stop == :late(Late { tick: 1000, arrival: 1001 })
 }
+
+fn stop_of_total(register: Str, bin: Int, results: [i32]) -> Stop? {
+  run_source("wait 9; acquire r0, 1; acquire r0, 1; total {register}, {bin}; halt", results).0.stop
+}
+
+test stop_of_total {
+  "r1", 0, [2147483647, 0]     => none
+  "r1", 0, [2147483647, 1]     => :wide_sum(0)
+  "r1", 0, [-2147483648, 0]    => none
+  "r1", 0, [-2147483648, -1]   => :wide_sum(0)
+  "r0", 0, [2147483647, 1]     => :wide_sum(0)
+  "r1", 16383, [2147483647, 1] => none
+  "r1", 16384, [0, 0]          => :bad_bin(16384)
+  "r0", -1, [0, 0]             => :bad_bin(-1)
+}

@@ -46,6 +46,7 @@ pub table Op    | code: u8 | mnemonic: Str | ticks: u8 | operands: [Operand] {
   rotate        | 0x25     | "rotate"      | 1         | [:value]
   acquire       | 0x26     | "acquire"     | 1         | [:left, :value]
   set_weight    | 0x27     | "weight"      | 1         | [:value]
+  total         | 0x28     | "total"       | 1         | [:destination, :value]
 }
 
 // Whether it puts an event in the queue. A wait only moves the cursor, so it needs no slot.
@@ -205,7 +206,7 @@ spec fn is_valid(word: [u8], program_size: Int) -> Bool {
   has_target = 0 <= number < program_size
   rd < 16 and ra < 16 and rb < 16 and match word[0] {
     0x00 => rd == 0 and ra == 0 and rb == 0 and number == 0
-    0x01 | 0x22 => ra == 0
+    0x01 | 0x22 | 0x28 => ra == 0
     0x02..=0x09 => true
     0x10 => rd == 0 and ra == 0 and rb == 0 and has_target
     0x11..=0x14 => rd == 0 and has_target

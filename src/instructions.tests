@@ -40,6 +40,7 @@ test op_with_code {
   0x25 => :rotate
   0x26 => :acquire
   0x27 => :set_weight
+  0x28 => :total
 }
 
 test "decoding undoes encoding" (drawn: List<Instruction>) {
@@ -69,6 +70,8 @@ test flaw_after_halt {
   [0x21, 1, 0, 0, 9, 0, 0, 0]             => :unused_field
   [0x26, 1, 0, 0, 9, 0, 0, 0]             => :unused_field
   [0x27, 0, 1, 0, 9, 0, 0, 0]             => :unused_field
+  [0x28, 1, 1, 0, 9, 0, 0, 0]             => :unused_field
+  [0x29, 0, 0, 0, 0, 0, 0, 0]             => :unknown_opcode
   [0x10, 0, 0, 0, 1, 0, 0, 0]             => none
   [0x10, 0, 0, 0, 2, 0, 0, 0]             => :bad_target
   [0x11, 0, 1, 2, 0xff, 0xff, 0xff, 0xff] => :bad_target

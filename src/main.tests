@@ -359,6 +359,86 @@ test "a sum can reach the end of 64 bits, and going past it stops the run" with 
   })
 }
 
+test "the receiver's instructions are assembled, and listed" with scenarios {
+  with_tool(() => {
+    write_file("source", "wait 20\nweight r3+1\nacquire r4, 16\ntotal r5, r4+2\nhalt\n")
+    bytes = " \0\0\0\u{14}\0\0\0"
+      + "'\0\0\u{3}\u{1}\0\0\0"
+      + "&\0\u{4}\0\u{10}\0\0\0"
+      + "(\u{5}\0\u{4}\u{2}\0\0\0"
+      + "\0\0\0\0\0\0\0\0"
+    expect run_command("assemble source") == CommandResult { stdout: bytes }
+
+    write_file("program", bytes)
+    expect run_command("list program").stdout.lines().map(line => line.cut('#').0.trim())
+      == ["wait 20", "weight r3+1", "acquire r4, 16", "total r5, r4+2", "halt"]
+  })
+}
+
+test "`total` waits for its own bin, and no other" with scenarios {
+  with_tool(() => {
+    write_program(
+      "wait 20; set r1, 1; acquire r0, 10; acquire r1, 40; total r2, 5; pulse r2, 5;"
+        + "total r2, 0; pulse r2, 5; total r2, 1; pulse r2, 5; halt"
+    )
+
+    output = """
+      20 acquire bin=0 length=10 phase=0x00000000 margin=17 instruction=2
+      30 acquire bin=1 length=40 phase=0x00000000 margin=26 instruction=3
+      70 pulse amplitude=0 length=5 phase=0x00000000 margin=64 instruction=5
+      75 pulse amplitude=7 length=5 phase=0x00000000 margin=43 instruction=7
+      80 pulse amplitude=-9 length=5 phase=0x00000000 margin=8 instruction=9
+      bin 0 sum=7 count=1
+      bin 1 sum=-9 count=1
+      played: 3 pulses, 2 measurements
+      smallest margin: 8 ticks (instruction 9, due at tick 80)
+      """
+
+    expect run_command("run program --results -", input: "7 -9\n")
+      == CommandResult { stdout: "{output}\n" }
+  })
+}
+
+test "a program averages until its signal is strong enough" with scenarios {
+  with_tool(() => {
+    write_program(
+      "wait 20; set r1, 3; set r2, 100; weight 2;"
+        + "again: measure r4, 5; acquire r1, 10; wait 8; total r3, r1; blt r3, r2, again;"
+        + "acquire r0, 1; pulse r4, 1; halt"
+    )
+
+    results = "1000 30 2000 15 3000 5 -4 999\n"
+    expect run_command("run program --results - --summary", input: results) == CommandResult {
+      stdout: "bin 0 sum=-8 count=1\nbin 3 sum=100 count=3\nplayed: 1 pulse, 7 measurements\n"
+        + "smallest margin: 3 ticks (instruction 4, due at tick 43)\n",
+    }
+  })
+}
+
+test "a sum that's too wide for a register stops the run that reads it" with scenarios {
+  with_tool(() => {
+    write_program(
+      "wait 20; acquire r0, 5; total r1, 0; wait 10; pulse r1, 5; acquire r0, 5; total r1, 0; halt"
+    )
+
+    output = """
+      20 acquire bin=0 length=5 phase=0x00000000 margin=18 instruction=1
+      35 pulse amplitude=2147483647 length=5 phase=0x00000000 margin=7 instruction=4
+      40 acquire bin=0 length=5 phase=0x00000000 margin=11 instruction=5
+      bin 0 sum=2147483648 count=2
+      played: 1 pulse, 2 measurements
+      smallest margin: 7 ticks (instruction 4, due at tick 35)
+      """
+
+    expect run_command("run program --results -", input: "2147483647 1\n") == CommandResult {
+      exit_code: 3,
+      stdout: "{output}\n",
+      stderr: "pulseq: instruction 6 (total r1, 0) reads the sum of bin 0, "
+        + "which doesn't fit in signed 32 bits\n",
+    }
+  })
+}
+
 const examples = embed "../examples/"
 
 test "the examples end as README.md says" with scenarios {

@@ -2,6 +2,7 @@
 // has a real queue that a timeline drains, an accumulator for the phase, and results that only
 // reach their registers and bins when their measurements end. It calls none of the emulator's code.
 import random
+import ./assembly
 import ./experiment { Stop }
 import ./helpers { well_formed }
 import ./instructions { Instruction, Op, Register }
@@ -112,7 +113,7 @@ fn Model.enqueue(edit self, request: Request, length: Int) fails Stop {
 
 fn Model.execute(edit self, instruction: Instruction) fails Stop {
   Instruction { op, destination, left, right, immediate } = instruction
-  needs_slot = op.code > 0x20
+  needs_slot = 0x21 <= op.code <= 0x27
   while @listening.any(each => each.register == left or each.register == right)
       or (needs_slot and @queue.size == 8) {
     @pass(1)
@@ -120,12 +121,14 @@ fn Model.execute(edit self, instruction: Instruction) fails Stop {
 
   (a, b) = (@registers[left], @registers[right])
   value = signed(b + immediate)
+  while op is :total and @acquiring.any(each => each.bin == value) { @pass(1) }
   @pass(if op is :multiply { 4 } else { 1 })
   if (op is :wait and value < 0) or (op is :pulse | :measure | :acquire and value < 1) {
     fail :bad_length(i32(value))
   }
 
   if op is :acquire and not (0 <= a <= 16_383) { fail :bad_bin(i32(a)) }
+  if op is :total and not (0 <= value <= 16_383) { fail :bad_bin(i32(value)) }
 
   var is_taken = false
   match op {
@@ -159,6 +162,7 @@ fn Model.execute(edit self, instruction: Instruction) fails Stop {
     :rotate => @enqueue(:rotate(u32(unsigned(value))), 0)
     :acquire => @enqueue(:acquire(BinNumber(a), u32(value)), value)
     :set_weight => @enqueue(:set_weight(i32(value)), 0)
+    :total => @store(destination, i32.of(@sum_of(value)) else fail :wide_sum(BinNumber(value)))
   }
 
   if is_taken { @pass(2) }
@@ -267,5 +271,38 @@ test "busy loops run as they do on the model" (seed: u32) {
   }
 
   // Otherwise this test would say nothing about a full queue.
+  expect long_runs > 0
+}
+
+// These loops are all about the receiver. Their few bins are read while acquisitions for them are
+// queued, and their weights and results are sometimes large enough to overflow a sum.
+fn averaging_loop(edit rng: random.Rng) -> List<Instruction> {
+  lines = [
+    "acquire r0, 3", "acquire r1, 9", "acquire r2, 20", "acquire r2, 1", "set r2, 16383",
+    "total r0, 1", "total r3, 0", "total r3, r1", "total r3, r2", "total r1, 1",
+    "weight -1", "weight 0", "weight r3", "weight -0x80000000", "weight 0x7fffffff",
+    "measure r1, 6", "measure r3, 6", "xor r1, r1, 1", "pulse r3, 5", "blt r3, r0, 1",
+  ]
+
+  var source = "wait {rng.below(100)}\n"
+  for _ in 0..2 + rng.below(8) {
+    source.add("{lines[rng.below(lines.size)]}\n")
+    if rng.below(2) == 0 { source.add("wait {rng.below(15)}\n") }
+  }
+
+  assembly.assemble(source + "jump 1")
+}
+
+test "averaging loops run as they do on the model" (seed: u32) {
+  small: List<i32> = [0, 1, 2]
+  extreme: List<i32> = [-2147483648, -2147483648, 2147483647, -1, 1]
+  var rng = random.new(seed), long_runs = 0
+  for round in 0..40 {
+    program = averaging_loop(edit rng)
+    choices = if round % 2 == 0 { small } else { extreme }
+    results = List.filled_by(100, _ => choices[rng.below(choices.size)])
+    if compare(program, results, 150) is some(events) and events > 16 { long_runs += 1 }
+  }
+
   expect long_runs > 0
 }

@@ -1,11 +1,12 @@
 // The integer processor. It runs one instruction at a time, as far ahead of the timeline as it can.
-// It stalls for two things: a slot in the queue, and a register that a measurement has yet to fill.
+// It stalls for three things: a slot in the queue, a register that a measurement has yet to fill,
+// and a bin whose acquisitions haven't all ended.
 
 must only panic explicitly
 
 import ./clock { OutOfTime, Tick }
 import ./instructions { Instruction, Op, Register, register_count }
-import ./receiver { BadBin, Receiver, SumOverflow, bin_number }
+import ./receiver { BadBin, Bin, Receiver, SumOverflow, WideSum, bin_number }
 import ./timeline { Event, Late, Request, Timeline }
 
 // What a jump, or a branch that's taken, costs on top of its own ticks.
@@ -152,15 +153,20 @@ pub inline fn Processor.execute<E>(
     Timeline.submit never failed Late(_)
   }
 
-  // Otherwise it only fails for a bad length, a bad bin, the end of the clock or a measurement's
-  // result.
+  // Otherwise it only fails for a bad length, a bad bin, a sum that's too wide to read, the end of
+  // the clock or a measurement's result.
   claim (fails BadLength) == (not has_valid_length(instruction.op, x) and finish < 1 << 62)
   claim if fails BadLength(bad) { bad.ticks == x }
   claim (fails BadBin)
     == (not has_valid_bin(prior, instruction)
       and has_valid_length(instruction.op, x)
-      and finish < 1 << 62)
+      and (instruction.op is :total or finish < 1 << 62))
   claim if fails BadBin(bad) { bad.number == bin_of(prior, instruction) }
+  claim (fails WideSum)
+    == (bin_read(prior, instruction) is some(bin)
+      and not (-(1 << 31) <= bin.sum < 1 << 31)
+      and finish < 1 << 62)
+  claim if fails WideSum(wide) { wide.number == x }
   claim if fails OutOfTime(_) {
     finish >= 1 << 62 or prior.timeline.cursor + moved >= 1 << 62
   }
@@ -169,6 +175,7 @@ pub inline fn Processor.execute<E>(
     or fails Late
     or fails BadLength
     or fails BadBin
+    or fails WideSum
     or fails OutOfTime
     or instruction.op is :measure | :acquire
 
@@ -177,14 +184,19 @@ pub inline fn Processor.execute<E>(
 
   Instruction { op, destination, left, right, immediate } = instruction
 
-  // A field that isn't used names r0, which is always ready.
-  var start = max(@now, max(@ready_at[left], @ready_at[right]))
-  if op.is_queued() { start = max(start, @timeline.queue.room_at()) }
-  @now = clock.after(start, op.ticks)
-
   a = @registers[left]
   b = @registers[right]
   value = b +% immediate
+
+  // A field that isn't used names r0, which is always ready.
+  var start = max(@now, max(@ready_at[left], @ready_at[right]))
+  if op.is_queued() { start = max(start, @timeline.queue.room_at()) }
+  if op is :total {
+    start = max(start, @receiver.bins[bin_number(value)].ready_at)
+  }
+
+  @now = clock.after(start, op.ticks)
+
   var event: Event? = none, jumps = false
   match op {
     :halt => {}
@@ -215,12 +227,13 @@ pub inline fn Processor.execute<E>(
       length = length_of(value, shortest: 1)
       bin = bin_number(a)
       event = @timeline.submit(:acquire(bin, length), @now)
-      @receiver.add(bin, next_result())
+      @receiver.add(bin, next_result(), end: @timeline.cursor)
     }
     :set_weight => {
       event = @timeline.submit(:set_weight(value), @now)
       @receiver.set_weight(value)
     }
+    :total => @write(destination, @receiver.total(bin_number(value)))
   }
 
   if jumps { @now = clock.after(@now, jump_ticks) }
@@ -259,11 +272,24 @@ spec fn has_valid_length(op: Op, x: i32) -> Bool {
 }
 
 spec fn bin_of(processor: Processor, instruction: Instruction) -> i32? {
-  if instruction.op is :acquire { processor.registers[instruction.left] } else { none }
+  match instruction.op {
+    :acquire => processor.registers[instruction.left]
+    :total => x_of(processor, instruction)
+    else => none
+  }
 }
 
 spec fn has_valid_bin(processor: Processor, instruction: Instruction) -> Bool {
   if bin_of(processor, instruction) is some(bin) { 0 <= bin < 16_384 } else { true }
+}
+
+// The bin that a `total` reads, if it exists.
+spec fn bin_read(processor: Processor, instruction: Instruction) -> Bin? {
+  if instruction.op is :total {
+    processor.receiver.bins.get(x_of(processor, instruction))
+  } else {
+    none
+  }
 }
 
 spec fn asks_for(processor: Processor, instruction: Instruction, request: Request) -> Bool {
@@ -297,6 +323,7 @@ spec fn computed(processor: Processor, instruction: Instruction) -> i32? {
     :bit_xor => a ^ x
     :shift_left => i32.wrap(Int(u32.wrap(a)) << shift)
     :shift_right => i32.wrap(u32.wrap(a) >> shift)
+    :total => i32.of((try bin_read(processor, instruction)).sum)
     else => none
   }
 }
@@ -323,7 +350,8 @@ spec fn earliest_start(processor: Processor, instruction: Instruction) -> Int {
   ticks = processor.timeline.queue.history
   slot_at = if makes_event(instruction.op) and ticks.size >= 8 { ticks[ticks.size - 8] } else { 0 }
   inputs_at = max(processor.ready_at[instruction.left], processor.ready_at[instruction.right])
-  max(processor.now, max(slot_at, inputs_at))
+  sum_at = bin_read(processor, instruction)?.ready_at else 0
+  max(max(processor.now, slot_at), max(inputs_at, sum_at))
 }
 
 // Two processors that differ only in how they've stalled: in their clocks, in when their registers

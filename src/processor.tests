@@ -60,6 +60,27 @@ test ticks_to_run {
   "wait 100; measure r1, 50; set r1, 1; beq r1, r0, 0"   => 4
 }
 
+fn ticks_to_average(lines: Str) -> Tick { ticks_to_run("wait 100; {lines}") }
+
+test ticks_to_average {
+  "acquire r0, 50; set r1, r0"                 => 3
+  "acquire r0, 50; total r1, 0"                => 151
+  "acquire r0, 50; total r0, 0"                => 151
+  "acquire r0, 50; total r1, 1"                => 3
+  "acquire r0, 50; total r1, 0; beq r1, r0, 0" => 152
+  "acquire r0, 50; acquire r0, 5; total r1, 0" => 156
+  "acquire r0, 50; pulse r0, 5; total r1, 0"   => 151
+  "measure r1, 50; total r1, 0; set r2, r1"    => 4
+  "measure r1, 50; total r2, r1"               => 151
+  "measure r1, 50; wait 9; acquire r1, 5"      => 151
+  "measure r1, 50; wait 9; acquire r0, r1"     => 151
+  "measure r1, 50; wait 9; weight r1"          => 151
+}
+
+test "`total` needs no slot" {
+  expect ticks_to_average("pulse r0, 1;".repeat(8) + "total r1, 0") == 10
+}
+
 test "a pulse can't answer a measurement on the tick that it ends" {
   expect after_running("wait 10\n measure r1, 5\n pulse r1, 1") fails Late { tick: 15, arrival: 16 }
   expect after_running("wait 10\n measure r1, 5\n wait 1\n pulse r1, 1").now == 16

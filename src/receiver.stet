@@ -4,6 +4,8 @@
 
 must only panic explicitly
 
+import ./clock { Tick }
+
 pub const bin_count = 16_384
 
 pub type BinNumber = Int where 0 <= it < bin_count
@@ -14,11 +16,19 @@ pub data BadBin { number: i32 }
 // An acquisition would have taken this bin's sum outside 64 bits.
 pub data SumOverflow { number: BinNumber }
 
+// This bin's sum was read, but doesn't fit in a register.
+pub data WideSum { number: BinNumber }
+
 pub fn bin_number(number: i32) -> BinNumber fails BadBin {
   BinNumber.of(number) else fail BadBin { number }
 }
 
-pub data Bin { sum: Int = 0, count: Int = 0 }
+pub data Bin {
+  sum: Int = 0,
+  count: Int = 0,
+  // When its last acquisition ends. The processor can't read the sum till then.
+  ready_at: Tick = 0,
+}
 
 pub type Receiver {
   pub readonly weight: i32 = 1,
@@ -29,9 +39,15 @@ pub fn Receiver.new() -> Receiver { Receiver {} }
 
 pub fn Receiver.set_weight(edit self, weight: i32) { @weight = weight }
 
-pub fn Receiver.add(edit self, number: BinNumber, measured: i32) fails SumOverflow {
+// Adds the result of an acquisition that ends at `end`.
+pub fn Receiver.add(edit self, number: BinNumber, measured: i32, end: Tick) fails SumOverflow {
   weighted = Int(measured) * @weight
   edit bin = @bins[number]
   bin.sum = bin.sum.checked_add(weighted) else fail SumOverflow { number }
   bin.count += 1
+  bin.ready_at = end
+}
+
+pub fn Receiver.total(self, number: BinNumber) -> i32 fails WideSum {
+  i32.of(@bins[number].sum) else fail WideSum { number }
 }

@@ -48,6 +48,7 @@ pub fn stop_text(stop: Stop, program: [Instruction], address: Int) -> Text {
     :bad_length(ticks) => "{name} can't last for {Int(ticks).with_noun("tick")}"
     :bad_bin(bin) => "{name} names bin {bin}, but the bins are numbered from 0 to {bin_count - 1}"
     :sum_overflow(bin) => "{name} would take the sum of bin {bin} outside signed 64 bits"
+    :wide_sum(bin) => "{name} reads the sum of bin {bin}, which doesn't fit in signed 32 bits"
     :out_of_time => "{name} goes past the clock's last tick"
     :no_result => "{name} needs a measurement result, and --results has none for it"
     :no_halt => "the program ran off its end at {name}, with no halt"

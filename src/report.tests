@@ -45,6 +45,7 @@ test "so does the reason for a stop" (address: Size, stop: Stop) {
     :bad_length(ticks) => [ticks]
     :bad_bin(bin) => [bin, 0, 16_383]
     :sum_overflow(bin) => [bin, 64]
+    :wide_sum(bin) => [bin, 32]
     :out_of_time | :no_result | :no_halt | :step_limit => []
   }
 
