@@ -160,7 +160,7 @@ pub inline fn Processor.execute<E>(
   claim (fails BadBin)
     == (not has_valid_bin(prior, instruction)
       and has_valid_length(instruction.op, x)
-      and (instruction.op is :total or finish < 1 << 62))
+      and finish < 1 << 62)
   claim if fails BadBin(bad) { bad.number == bin_of(prior, instruction) }
   claim (fails WideSum)
     == (bin_read(prior, instruction) is some(bin)
@@ -184,19 +184,14 @@ pub inline fn Processor.execute<E>(
 
   Instruction { op, destination, left, right, immediate } = instruction
 
-  a = @registers[left]
-  b = @registers[right]
-  value = b +% immediate
-
   // A field that isn't used names r0, which is always ready.
   var start = max(@now, max(@ready_at[left], @ready_at[right]))
   if op.is_queued() { start = max(start, @timeline.queue.room_at()) }
-  if op is :total {
-    start = max(start, @receiver.bins[bin_number(value)].ready_at)
-  }
-
   @now = clock.after(start, op.ticks)
 
+  a = @registers[left]
+  b = @registers[right]
+  value = b +% immediate
   var event: Event? = none, jumps = false
   match op {
     :halt => {}
@@ -233,7 +228,12 @@ pub inline fn Processor.execute<E>(
       event = @timeline.submit(:set_weight(value), @now)
       @receiver.set_weight(value)
     }
-    :total => @write(destination, @receiver.total(bin_number(value)))
+    :total => {
+      // It stalls for its bin here, so that other instructions don't pay for the test.
+      bin = bin_number(value)
+      @now = clock.after(max(start, @receiver.bins[bin].ready_at), op.ticks)
+      @write(destination, @receiver.total(bin))
+    }
   }
 
   if jumps { @now = clock.after(@now, jump_ticks) }
