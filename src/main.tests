@@ -455,3 +455,16 @@ test "the examples end as README.md says" with scenarios {
     expect result.exit_code == exit_code and result.stdout.ends_with("smallest margin: {margin}\n")
   })
 }
+
+test "the echo train keeps up, and its phase cycle cancels the offset" with scenarios {
+  var sums = ""
+  for echo in 0..64 { sums.add("bin {echo} sum={2 * (640 - 10 * echo)} count=2\n") }
+  with_tool(() => {
+    for (file, bytes) in examples { write_file(file, bytes) }
+    write_program(read_file("echo_train.seq") else panic("no such example"))
+    expect run_command("run program --results echo_train.results --summary") == CommandResult {
+      stdout: "{sums}played: 130 pulses, 128 measurements\n"
+        + "smallest margin: 42 ticks (instruction 7, due at tick 50)\n",
+    }
+  })
+}
