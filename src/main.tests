@@ -354,7 +354,8 @@ test "a sum can reach the end of 64 bits, and going past it stops the run" with 
         exit_code: 3,
         stdout: "bin 0 sum=-9223372036854775808 count=3\nplayed: 0 pulses, 3 measurements\n"
           + "smallest margin: 45 ticks (instruction 4, due at tick 50)\n",
-        stderr: "pulseq: instruction 4 (acquire r0, 10) would take the sum of bin 0 outside signed 64 bits\n",
+        stderr: "pulseq: instruction 4 (acquire r0, 10) would take the sum of bin 0 "
+          + "outside signed 64 bits\n",
       }
   })
 }

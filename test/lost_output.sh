@@ -37,4 +37,5 @@ expect_run_reports_loss 1 'wait 2; pulse r0, 1; jump 1'
 expect_run_reports_loss 3 'wait 2; pulse r0, 1; jump 2'
 expect_run_reports_loss 3 'wait 2; pulse r0, 1; wait -1'
 expect_run_reports_loss 3 'wait 2; pulse r0, 1; measure r1, 1'
+expect_run_reports_loss 3 'wait 2; pulse r0, 1; total r1, -1'
 expect_run_reports_loss 3 'wait 2; pulse r0, 1'

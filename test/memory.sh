@@ -58,3 +58,39 @@ expect_fixed_memory() {
 expect_fixed_memory a_line_each --results -
 expect_fixed_memory one_line --results - --summary
 expect_fixed_memory after_a_comment --results results --summary
+
+# Prints the peak, in KB, of $1 acquisitions into each of the bins, with the other options.
+averaging_peak_kb() {
+  shots=$1
+  shift
+  cat > source <<END
+       wait 50
+       set r1, $shots
+       set r3, 16384
+shot:  weight r1
+       set r2, 0
+next:  acquire r2, 20
+       wait 20
+       total r4, 0
+       add r2, r2, 1
+       blt r2, r3, next
+       sub r1, r1, 1
+       bne r1, r0, shot
+       halt
+END
+  "$PROGRAM" assemble source > program
+  yes 1 | env time -f %M -o peak "$PROGRAM" run program --results - "$@" | tail -n 3 > out
+  grep -qxF "bin 16383 sum=$((shots * (shots + 1) / 2)) count=$shots" out \
+    || { echo "the run didn't finish: $(cat out)" >&2; exit 1; }
+  cat peak
+}
+
+expect_fixed_averaging() {
+  short=$(averaging_peak_kb 2 "$@")
+  long=$(averaging_peak_kb $((many / 16384)) "$@")
+  [ "$long" -le $((short + slack_kb)) ] \
+    || { echo "$*: 2 acquisitions in each bin took $short KB, but millions took $long KB"; exit 1; }
+}
+
+expect_fixed_averaging
+expect_fixed_averaging --summary
