@@ -70,6 +70,13 @@ pub fn run<E>(
   // It counts each pulse and each measurement that it queued, once.
   claim if succeeds { has_every_count(result.summary) }
 
+  // The sums are that processor's, as its last instruction left them.
+  claim if succeeds {
+    (Processor.execute never called and result.receiver.history.size == 0)
+      or (last Processor.execute(latest, _, _) returned _ and result.receiver == latest.receiver)
+      or any Processor.execute(latest, _, _) failed { result.receiver == latest.receiver }
+  }
+
   // The run never looks safer than it was: no event had less to spare than the margin it reports.
   claim if succeeds {
     every Processor.execute returned queued {
@@ -159,8 +166,10 @@ pub fn run<E>(
     }
 
     if queued is some(event) {
-      summary.add(address, event)
+      // In this order, a caller's count of events is the same here as at the top of the loop, which
+      // keeps its proofs steady.
       play(address, event)
+      summary.add(address, event)
     }
   }
 }

@@ -9,13 +9,14 @@ import ./assembly
 import ./experiment
 import ./instructions { Instruction }
 import ./processor { Processor }
+import ./receiver { Receiver }
 import ./report
 import ./script { BadResult, Script }
 import ./summary { Summary }
 
 // Emulates a laboratory pulse sequencer.
 type Command =
-  | run(program: cli.File, RunOptions)  // print a program's schedule and smallest margin
+  | run(program: cli.File, RunOptions)  // print a program's schedule, sums and smallest margin
   | assemble(source: cli.File)          // write a program's bytes to standard output
   | list(program: cli.File)             // print a program's bytes as text, with their addresses
 
@@ -87,11 +88,10 @@ fn list(file: cli.File) {
 }
 
 // Whether a line has been made and written for each event that has been queued. `experiment.run`
-// claims that `Summary.add` is called once for each, and those calls are quicker to count. The only
-// other lines before the summary are those of the bins.
+// claims that `Summary.add` is called once for each, and those calls are quicker to count.
 spec fn has_every_line() -> Bool {
   report.add_event.calls.size == Summary.add.calls.size
-    and Stdout.write.calls.size == Summary.add.calls.size + report.add_bin.calls.size
+    and Stdout.write.calls.size == Summary.add.calls.size
 }
 
 fn run(file: cli.File, options: RunOptions) {
@@ -102,13 +102,15 @@ fn run(file: cli.File, options: RunOptions) {
       and address == latest.address - 1
   }
 
-  claim before report.add_event(_, _, _) {
-    not options.summary and report.add_event.calls.size == Summary.add.calls.size - 1
-  }
+  claim before report.add_event(_, _, _) { not options.summary and has_every_line() }
 
   // No event is left out or held back, whether the program goes on, halts or is stopped.
   claim before Processor.execute(_, _, _) { options.summary or has_every_line() }
-  claim before report.summary_text(_) { options.summary or has_every_line() }
+  claim before Receiver.used_bins(_) { options.summary or has_every_line() }
+
+  // The sums come after the schedule, and the summary after them.
+  claim before report.add_event(_, _, _) { Receiver.used_bins never called }
+  claim before report.summary_text(_) { Receiver.used_bins.calls.size == 1 }
   claim if succeeds { report.summary_text.calls.size == 1 }
 
   program = read_program(file)
@@ -129,10 +131,10 @@ fn run(file: cli.File, options: RunOptions) {
       },
     )
 
-    for number, bin in outcome.receiver.bins {
-      if bin.count == 0 { continue }
+    // These go out a line at a time, so that longer sums take no more memory.
+    for number in outcome.receiver.used_bins() {
       line.clear()
-      report.add_bin(edit line, number, bin)
+      report.add_bin(edit line, number, outcome.receiver.bins[number])
       add(line)
     }
 
@@ -176,6 +178,21 @@ fn main() -> u8 {
         and max_steps == options.max_steps
         and any read_program(from) returned whole { from == file and program == whole }
     }
+  }
+
+  // Each bin that the run used gets one line before the summary, in order, and no other bin does.
+  claim before Receiver.used_bins(sums) {
+    last experiment.run returned outcome and sums == outcome.receiver
+  }
+
+  claim before report.add_bin(_, number, bin) {
+    last Receiver.used_bins(sums) returned used
+      and used.get(report.add_bin.calls.size) == number
+      and bin == sums.bins[number]
+  }
+
+  claim before report.summary_text(_) {
+    last Receiver.used_bins returned used and report.add_bin.calls.size == used.size
   }
 
   // The summary is the run's own, and its text is the last thing that's printed.

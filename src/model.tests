@@ -101,7 +101,7 @@ fn Model.enqueue(edit self, request: Request, length: Int) fails Stop {
   if @tick > @cursor { fail :late(Late { tick: @cursor, arrival: @tick }) }
   if request is :measure(_) | :acquire(_, _) and @results.is_empty() { fail :no_result }
   if request is :acquire(bin, _) {
-    if @would_overflow(bin, @results[0]) { fail :sum_overflow(bin) }
+    if @would_overflow(bin, @results[0]) { fail :sum_overflow(BinNumber(bin)) }
     @acquiring.push(Acquiring { bin, end: @cursor + length, result: @results.remove(0) })
   }
 
@@ -160,7 +160,7 @@ fn Model.execute(edit self, instruction: Instruction) fails Stop {
     :set_frequency => @enqueue(:set_frequency(u32(unsigned(value))), 0)
     :set_phase => @enqueue(:set_phase(u32(unsigned(value))), 0)
     :rotate => @enqueue(:rotate(u32(unsigned(value))), 0)
-    :acquire => @enqueue(:acquire(BinNumber(a), u32(value)), value)
+    :acquire => @enqueue(:acquire(u16(a), u32(value)), value)
     :set_weight => @enqueue(:set_weight(i32(value)), 0)
     :total => @store(destination, i32.of(@sum_of(value)) else fail :wide_sum(BinNumber(value)))
   }

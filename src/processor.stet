@@ -6,7 +6,7 @@ must only panic explicitly
 
 import ./clock { OutOfTime, Tick }
 import ./instructions { Instruction, Op, Register, register_count }
-import ./receiver { BadBin, Bin, Receiver, SumOverflow, WideSum, bin_number }
+import ./receiver { BadBin, Bin, Receiver, SumOverflow, WideSum, bin_number, weighted_sum }
 import ./timeline { Event, Late, Request, Timeline }
 
 // What a jump, or a branch that's taken, costs on top of its own ticks.
@@ -30,11 +30,16 @@ pub type Processor {
   // It's never more than eight events ahead of the timeline: all but the last eight have started.
   claim every i in 0..@timeline.queue.history.size - 8 { @timeline.queue.history[i] <= @now }
 
+  // The next acquisition can't start before the others have ended.
+  claim every number in 0..16_384 { @receiver.bins[number].ready_at <= @timeline.cursor }
+
 pub fn Processor.new() -> Processor {
-  // Everything starts at zero, and the queue is empty.
+  // Everything starts at zero but the weight, and the queue is empty.
   claim result.address == 0 and result.now == 0 and result.timeline.cursor == 0
   claim result.timeline.oscillator.frequency == 0 and result.timeline.oscillator.phase_at(0) == 0
   claim result.timeline.queue.history.size == 0
+  claim result.receiver.weight == 1 and result.receiver.history.size == 0
+  claim every bin in result.receiver.bins { bin.ready_at == 0 }
   claim every register in 0..register_count {
     result.registers[register] == 0 and result.ready_at[register] == 0
   }
@@ -135,6 +140,41 @@ pub inline fn Processor.execute<E>(
       == if takes_jump(prior, instruction) { instruction.immediate } else { prior.address + 1 }
   }
 
+  // Only `weight` changes the weight.
+  claim if succeeds {
+    @receiver.weight == if instruction.op is :set_weight { x } else { prior.receiver.weight }
+  }
+
+  // An `acquire` that succeeds adds one acquisition, for its own bin and with the weight so far.
+  // That bin is ready when it ends. Nothing else changes a bin, not even an `acquire` that fails.
+  claim if succeeds and instruction.op is :acquire {
+    @receiver.history.last() is some(added)
+      and @receiver.history == prior.receiver.history + [added]
+      and added.bin == prior.registers[instruction.left]
+      and added.weight == prior.receiver.weight
+      and added.end == prior.timeline.cursor + x
+      and @receiver.bins[added.bin].ready_at == added.end
+  } else {
+    @receiver.history == prior.receiver.history and @receiver.bins == prior.receiver.bins
+  }
+
+  claim every number in 0..16_384 {
+    if number != prior.registers[instruction.left] {
+      @receiver.bins[number] == prior.receiver.bins[number]
+    }
+  }
+
+  // A `total` gives the exact sum of its bin's acquisitions, and doesn't begin until they end.
+  claim if succeeds and instruction.op is :total and instruction.destination != 0 {
+    @registers[instruction.destination] == weighted_sum(prior.receiver.history, x)
+  }
+
+  claim if succeeds and instruction.op is :total {
+    every each in prior.receiver.history {
+      if each.bin == x { each.end <= @now - 1 }
+    }
+  }
+
   // It's called late exactly when its event, with no needless stall, would miss its tick.
   claim (fails Late)
     == (makes_event(instruction.op)
@@ -221,7 +261,7 @@ pub inline fn Processor.execute<E>(
     :acquire => {
       length = length_of(value, shortest: 1)
       bin = bin_number(a)
-      event = @timeline.submit(:acquire(bin, length), @now)
+      event = @timeline.submit(:acquire(u16(bin), length), @now)
       @receiver.add(bin, next_result(), end: @timeline.cursor)
     }
     :set_weight => {
@@ -304,8 +344,9 @@ spec fn asks_for(processor: Processor, instruction: Instruction, request: Reques
     :set_phase(phase) => op is :set_phase and phase == u32.wrap(x)
     :rotate(angle) => op is :rotate and angle == u32.wrap(x)
     :set_weight(weight) => op is :set_weight and weight == x
-    :acquire(bin, length) =>
-      bin == bin_of(processor, instruction) and op is :acquire and length == x
+    :acquire(bin, length) => {
+      op is :acquire and bin == processor.registers[instruction.left] and length == x
+    }
   }
 }
 
@@ -361,10 +402,13 @@ spec fn agree(a: Processor, b: Processor) -> Bool {
     and a.registers == b.registers
     and a.timeline.cursor == b.timeline.cursor
     and a.timeline.oscillator == b.timeline.oscillator
+    and a.receiver.weight == b.receiver.weight
+    and a.receiver.history == b.receiver.history
 }
 
 // Two such processors play the same event, on the same tick and with the same phase, and then still
-// agree. So a stall can stop a run, but can't change what it plays. Only the prover uses this.
+// agree. So a stall can stop a run, but can't change what it plays or sums.
+// Only the prover uses this.
 pub fn stalls_change_nothing(
   edit a: Processor,
   edit b: Processor,
@@ -380,7 +424,8 @@ pub fn stalls_change_nothing(
     == second.map(event => (event.request, event.tick, event.phase))
 }
 
-// A measurement's register gets the result that it was given. Only the prover uses this.
+// A measurement's register, or an acquisition's bin, gets the result that it was given. Only the
+// prover uses this.
 pub fn measurement_keeps_its_result(
   edit processor: Processor,
   instruction: Instruction,
@@ -389,6 +434,19 @@ pub fn measurement_keeps_its_result(
   require processor.address < Int.max_value()
   claim if succeeds and instruction.op is :measure and instruction.destination != 0 {
     processor.registers[instruction.destination] == measured
+  }
+
+  claim if succeeds and instruction.op is :acquire {
+    processor.receiver.history.last() is some(added) and added.measured == measured
+  }
+
+  // A sum is only called too large if that result would have taken it outside 64 bits.
+  claim if fails SumOverflow(overflow) {
+    sum = weighted_sum(old processor.receiver.history, overflow.number)
+      + Int(measured) * old processor.receiver.weight
+    instruction.op is :acquire
+      and overflow.number == old processor.registers[instruction.left]
+      and not (-(1 << 63) <= sum < 1 << 63)
   }
 
   _ = processor.execute(instruction, () => measured)

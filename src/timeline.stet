@@ -7,7 +7,6 @@ must not panic
 import ./clock { OutOfTime, Tick }
 import ./oscillator { Oscillator, Phase }
 import ./queue { Queue }
-import ./receiver { BinNumber }
 
 pub type Request =
   | pulse(amplitude: i32, length: u32)
@@ -15,7 +14,7 @@ pub type Request =
   | set_frequency(Phase)
   | set_phase(Phase)
   | rotate(Phase)
-  | acquire(bin: BinNumber, length: u32)
+  | acquire(bin: u16, length: u32)
   | set_weight(i32)
 
 pub fn Request.length(self) -> u32 {
