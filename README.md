@@ -2,6 +2,7 @@
 An emulator for a laboratory pulse sequencer. Its processor runs ahead of a timeline, and feeds it
 through a queue of eight events. Given a program's bytes and the results of its measurements, it
 prints the pulse schedule and the smallest safety margin, or names the instruction that was late.
+Its receiver can sum the results over many shots.
 
 Build it with `stet build -o pulseq`, and then:
 
@@ -25,10 +26,22 @@ Build it with `stet build -o pulseq`, and then:
 Each line of the schedule begins with its tick. `./pulseq list feedback.bin` shows the instructions
 with their addresses, and examples/echo.seq is a spin echo with phase cycling.
 
+examples/echo_train.seq sums 64 echoes over a phase cycle. Each bin that was used gets a line after
+the schedule, lowest first:
+
+    $ ./pulseq assemble examples/echo_train.seq > echo_train.bin
+    $ ./pulseq run echo_train.bin --results examples/echo_train.results --summary
+    bin 0 sum=1280 count=2
+    bin 1 sum=1260 count=2
+    …
+    bin 63 sum=20 count=2
+    played: 130 pulses, 128 measurements
+    smallest margin: 42 ticks (instruction 7, due at tick 50)
+
 | Option of `run` | |
 |-|-|
-| `--results FILE` | One signed decimal number for each measurement, between blanks, with `#` comments. `-` reads standard input, so `yes 1` can feed any number of repetitions |
-| `--summary` | Leaves out the schedule |
+| `--results FILE` | One signed decimal number for each `measure` or `acquire`, between blanks, with `#` comments. `-` reads standard input, so `yes 1` can feed any number of repetitions |
+| `--summary` | Leaves out the schedule, but keeps the sums |
 | `--max-steps N` | Stops after N instructions. Without it, an endless loop runs for ever |
 
 It exits with 0 if the program halted, 1 if an instruction was late, 2 for a bad command line, a bad
@@ -63,6 +76,9 @@ a register, or their sum, as in `20`, `0x40000000`, `r1` or `r1+20`.
 | 23 | `freq x` | Queues a new frequency, in steps of phase per tick. The phase doesn't jump |
 | 24 | `phase x` | Queues a new phase. A turn has 2^32 steps, so 0x40000000 is 90° |
 | 25 | `rotate x` | Queues adding x to the phase |
+| 26 | `acquire ra, x` | Queues a measurement of x ticks, whose result is summed in the bin that ra numbers |
+| 27 | `weight x` | Queues a new weight for the acquisitions after it |
+| 28 | `total rd, x` | Reads the sum of bin x |
 
 An instruction has eight bytes: the opcode, which is in hexadecimal above; rd; ra; rb or x's
 register; and x's number or the target, as four bytes with the lowest first. Unused fields are zero.
@@ -75,17 +91,31 @@ register; and x's number or the target, as four bytes with the lowest first. Unu
   instruction that needs a slot doesn't begin until one is free.
 - **A measurement's register** can't be read until the measurement ends. An instruction that reads it
   sooner stalls, and others carry on.
+- **The receiver** has 16,384 bins, numbered from 0, and a weight, which starts at 1. Each bin has a
+  signed 64-bit sum and a count, which start at 0. An acquisition adds its result times the weight
+  to the sum, and 1 to the count. In the summary, it counts as a measurement.
+- **A bin's sum** can't be read until every acquisition that's queued for that bin has ended. A
+  `total` stalls until then, even into r0. The run stops for a bin that doesn't exist, for a sum
+  that would leave 64 bits, and for a `total` that doesn't fit in a signed 32 bits.
 - **The margin** is an event's tick, less the tick that it reached the queue. Below 0, it's late.
 
 ## What's proved
 - **Exact ticks.** An instruction for the timeline queues the event that it asks for, with its own
-  amplitude, length or angle, for exactly the cursor's tick. Or else the run stops at that
-  instruction. It's called late exactly when it would arrive after its tick, having stalled no
-  longer than it had to. The cursor moves just as described above. Without `--summary`, the command
-  adds one line to its output for each queued event, in order.
+  amplitude, length, angle, bin or weight, for exactly the cursor's tick. Or else the run stops at
+  that instruction. If its length and bin are valid, it's called late exactly when it would arrive
+  after its tick, having stalled no longer than it had to. The cursor moves just as described above.
+  Without `--summary`, the command adds one line to its output for each queued event, in order.
 - **Measurements.** A branch on a measurement's register, or any other instruction that names it as
   an input, doesn't begin until that measurement has ended. The register holds the result that the
   measurement was given, until an instruction replaces it.
+- **Sums.** A bin's sum is exactly the weighted sum of the acquisitions made for it, with no
+  wrapping, and its count is how many there were. An `acquire` adds the result that it was given
+  once, to its own bin, with the latest weight. Nothing else changes a bin, not even an `acquire`
+  that stops the run, and stalls make no difference. A sum is only called too large if it is.
+- **Reading a sum.** A `total` doesn't begin until every acquisition for its bin has ended, so nor
+  does a branch on it. Other bins don't hold it up. It gives the exact sum, or stops the run if
+  there's no such bin or the sum doesn't fit. Before the summary, one line is made for each bin that
+  the run used, lowest first, from the run's own sums. Its text, and writing it, are only tested.
 - **Phase.** It starts at 0, advances by the frequency on each tick, and otherwise changes only as
   `phase` and `rotate` ask. Two processors that differ only in how they've stalled play the same
   event for an instruction, on the same tick and with the same phase, unless one of them stops.
@@ -111,24 +141,29 @@ register; and x's number or the target, as four bytes with the lowest first. Unu
   counts of steps, events and lines, which are checked as it runs.
 
 The compiler also checks that a run allocates no memory, apart from reading results and printing.
+That covers the receiver's bins.
 
 ## What's only tested
-- The text of the schedule, the summary and the messages, and the other exit codes. Their numbers
-  are read back for generated values, and test/run.sh compares every line of a million-pulse
-  schedule, and of the largest program's.
-- Which reason is given for a bad length, a missing result or the end of the clock.
-- Reading the results, which is compared with a plain reader, and that each measurement takes the
-  next one.
+- The text of the schedule, the sums, the summary and the messages, and the other exit codes. Their
+  numbers are read back for generated values, and test/run.sh compares every line of a million-pulse
+  schedule, and of the largest program's. test/averaging.sh compares every bin's line after two
+  million acquisitions.
+- Which reason is given for a bad length, a bad bin, a sum that doesn't fit, a missing result or the
+  end of the clock.
+- Reading the results, which is compared with a plain reader, and that each `measure` or `acquire`
+  takes the next one.
 - Which opcode stands for which instruction, which flaw a refusal gives, and `assemble` and `list`.
   That includes the ranges of numbers, and that line endings don't change what a source means.
 - That a huge file is refused without being read to its end, and that a source exactly at a limit is
   accepted (test/limits.sh).
 - Fixed memory for the whole command. test/memory.sh expects three million repetitions to take
-  within 1 MB of what two do. It's skipped on a machine without GNU time.
+  within 1 MB of what two do, and the same of three million acquisitions against two into each bin.
+  It's skipped on a machine without GNU time.
 
 Whole runs are also compared with a model that steps one tick at a time.
 
-Measured by hand, examples/echo.seq takes about 550 KB, for two shots or for ten million. The ten
+Measured by hand, examples/echo.seq takes about 1.3 MB, for two shots or for ten million. The ten
 million, which are 120 million instructions, take under a second with `--summary`, and about 4 s
-with their schedule. The program itself is held in memory whole. The worst source that was tried, 8
-MB of empty lines, takes about 160 MB and 0.2 s to assemble.
+with their schedule. Ten million acquisitions of examples/echo_train.seq take the same memory, and
+half a second with `--summary`. The program itself is held in memory whole. The worst source that
+was tried, 8 MB of empty lines, takes about 160 MB and 0.2 s to assemble.
