@@ -1,7 +1,10 @@
 # Notes
 
 ## Open questions
-None.
+- Should `--repeat-results` be able to repeat a piped list of more than 131,072 numbers? A pipe can
+  only be read once, and keeping all of it would break rules 6 and 7, so for now that's refused when
+  the list runs out. A file of any length repeats. Copying the pipe to a temporary file would lift
+  the limit, but the program would have to write files, and an endless pipe would fill the disk.
 
 ## Rules that must always hold
 1. A pulse plays on exactly the tick that I asked for, or the run stops and names the late
@@ -22,6 +25,10 @@ None.
     processor stalls.
 11. A branch on a sum waits until every measurement in that sum has finished.
 12. Millions of acquisitions into a set of bins take no more memory than a few into each.
+13. Measurements take the list's numbers in order, and with `--repeat-results`, round and round.
+    None is skipped, changed or used twice in one round.
+14. Between the schedule and the summary, there is one line for each bin that was used, and nothing
+    else.
 
 ## Other rules
 - An event that reaches the queue on its own tick is on time, with a margin of 0.
@@ -31,7 +38,8 @@ None.
 - A wait can't be negative, and a pulse or a measurement lasts at least one tick. Otherwise the run
   stops, so that a sweep which passes zero is noticed. The longest is 2^31 - 1 ticks.
 - A run also stops if it goes off the program's end with no `halt`, if a measurement has no result
-  left, or if a clock would reach 2^62 ticks.
+  left, or if a clock would reach 2^62 ticks. With `--repeat-results`, only a list with no numbers
+  leaves it without one.
 - It stops too if `acquire` or `total` names a bin that doesn't exist, if an acquisition would take
   its bin's sum outside signed 64 bits, or if `total` reads a sum outside signed 32 bits, even into
   r0. The message names the bin.
@@ -44,6 +52,11 @@ None.
 - Of an `acquire`'s faults, the first of these is reported: a bad length, a bad bin, lateness, the
   end of the clock, no result, too large a sum.
 - Results are read as they're needed, so any that are left over aren't checked or reported.
+- Starting the results again takes no ticks and prints nothing, even in the middle of a shot. Each
+  round reads as the first did, so the list's last number or comment never runs into its first.
+- A piped list that's too long to repeat is used to its end. It's only refused if a measurement then
+  needs another result, and that ends the run as a mistake in the results does.
+- `--repeat-results` without `--results` is a bad command line, even if nothing is measured.
 - A results file mustn't be changed during a run, and the program needn't detect that.
 - Ctrl-C may lose output that's still buffered.
 - Writing to a register that a measurement has yet to fill doesn't stall, and drops that result.
