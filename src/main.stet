@@ -11,7 +11,7 @@ import ./instructions { Instruction }
 import ./processor { Processor }
 import ./receiver { Receiver }
 import ./report
-import ./script { BadResult, Script }
+import ./script { BadResult, Script, TooLongToRepeat, max_kept }
 import ./summary { Summary }
 
 // Emulates a laboratory pulse sequencer.
@@ -22,9 +22,10 @@ type Command =
 
 data RunOptions {
   results: cli.FileOrDash?,  // the measurement results, in order
+  repeat_results: Bool,      // start the results again when they run out
   summary: Bool,             // leave out the schedule
   max_steps: Size?,          // stop after this many instructions
-}
+} where not repeat_results or results is not none, "--repeat-results needs --results"
 
 Command is cli.Cli
 RunOptions is cli.Cli { results as "--results FILE", max_steps as "--max-steps N" }
@@ -115,7 +116,9 @@ fn run(file: cli.File, options: RunOptions) {
 
   program = read_program(file)
   var results: Script? = none
-  if options.results is some(named) { results = Script(io.reader_or_stdin(named.path())) }
+  if options.results is some(named) {
+    results = Script(io.reader_or_stdin(named.path()), repeats: options.repeat_results)
+  }
 
   var stopped: Failure? = none
   io.with_stdout(add => {
@@ -209,6 +212,12 @@ fn main() -> u8 {
       BadResult(bad) => {
         bad_input(
           "--results: line {bad.line_number}: expected a decimal number that fits in 32 bits"
+        )
+      }
+      TooLongToRepeat(_) => {
+        bad_input(
+          "--results: number {max_kept + 1}: a pipe can repeat at most "
+            + "{max_kept.with_commas()} numbers, so put them in a file"
         )
       }
       io.Error(error) => bad_input(error.unquoted())

@@ -440,6 +440,138 @@ test "a sum that's too wide for a register stops the run that reads it" with sce
   })
 }
 
+const five_echoes = "wait 20; set r1, 5; again: measure r2, 4; wait 10; pulse r2, 3; wait 5;"
+  + "sub r1, r1, 1; bne r1, r0, again; halt"
+
+test "the results start again, which takes no ticks and prints nothing" with scenarios {
+  output = """
+    20 measure length=4 phase=0x00000000 margin=17 instruction=2
+    34 pulse amplitude=5 length=3 phase=0x00000000 margin=9 instruction=4
+    42 measure length=4 phase=0x00000000 margin=11 instruction=2
+    56 pulse amplitude=-7 length=3 phase=0x00000000 margin=9 instruction=4
+    64 measure length=4 phase=0x00000000 margin=11 instruction=2
+    78 pulse amplitude=12 length=3 phase=0x00000000 margin=9 instruction=4
+    86 measure length=4 phase=0x00000000 margin=11 instruction=2
+    100 pulse amplitude=5 length=3 phase=0x00000000 margin=9 instruction=4
+    108 measure length=4 phase=0x00000000 margin=11 instruction=2
+    122 pulse amplitude=-7 length=3 phase=0x00000000 margin=9 instruction=4
+    played: 5 pulses, 5 measurements
+    smallest margin: 9 ticks (instruction 4, due at tick 34)
+    """
+
+  with_tool(() => {
+    write_program(five_echoes)
+    write_file("results", "5 -7 12")
+    expect run_command("run program --results results --repeat-results")
+      == CommandResult { stdout: "{output}\n" }
+    expect run_command("run program --results - --repeat-results", input: "5 -7 12")
+      == CommandResult { stdout: "{output}\n" }
+
+    // Without the option, they still run out.
+    expect run_command("run program --results results --summary") == CommandResult {
+      exit_code: 3,
+      stdout: "played: 3 pulses, 3 measurements\n"
+        + "smallest margin: 9 ticks (instruction 4, due at tick 34)\n",
+      stderr: "pulseq: instruction 2 (measure r2, 4) needs a measurement result, "
+        + "and --results has none for it\n",
+    }
+  })
+}
+
+test "one phase cycle of results feeds ten thousand shots" with scenarios {
+  with_tool(() => {
+    write_program(
+      "wait 50; set r1, 10000; set r5, 2; set r6, 1; shot: weight r6; pulse r5, 4; set r4, 0;"
+        + "echo: acquire r4, 8; add r4, r4, 1; bne r4, r5, echo;"
+        + "wait 100; sub r6, r0, r6; sub r1, r1, 1; bne r1, r0, shot; halt"
+    )
+
+    write_file("results", "# first shot\n1640 1630\n# second, inverted\n360 370\n")
+    expect run_command("run program --results results --repeat-results --summary")
+      == CommandResult {
+        stdout: "bin 0 sum=6400000 count=10000\nbin 1 sum=6300000 count=10000\n"
+          + "played: 10,000 pulses, 20,000 measurements\n"
+          + "smallest margin: 44 ticks (instruction 5, due at tick 50)\n",
+      }
+  })
+}
+
+test "the results can start again in the middle of a shot" with scenarios {
+  with_tool(() => {
+    write_program(
+      "wait 30; set r1, 7; set r3, 1; shot: acquire r0, 6; measure r0, 6; acquire r3, 6;"
+        + "sub r1, r1, 1; bne r1, r0, shot; halt"
+    )
+
+    write_file("results", "\u{feff}1 10\r\n100 1000 # the end")
+    expect run_command("run program --results results --repeat-results --summary")
+      == CommandResult {
+        stdout: "bin 0 sum=2212 count=7\nbin 1 sum=1222 count=7\n"
+          + "played: 0 pulses, 21 measurements\n"
+          + "smallest margin: 26 ticks (instruction 3, due at tick 30)\n",
+      }
+  })
+}
+
+test "standard input repeats until a sum is large enough" with scenarios {
+  var output = "20 acquire bin=0 length=10 phase=0x00000000 margin=17 instruction=2\n"
+  for tick in 40..=140 by 20 {
+    output.add("{tick} acquire bin=0 length=10 phase=0x00000000 margin=5 instruction=2\n")
+  }
+
+  with_tool(() => {
+    write_program(
+      "wait 20; set r2, 100; again: acquire r0, 10; wait 10; total r1, 0; blt r1, r2, again;"
+        + "pulse r1, 5; halt"
+    )
+
+    expect run_command("run program --results - --repeat-results", input: "30 -4\n")
+      == CommandResult {
+        stdout: "{output}160 pulse amplitude=108 length=5 phase=0x00000000 margin=7 instruction=6\n"
+          + "bin 0 sum=108 count=7\nplayed: 1 pulse, 7 measurements\n"
+          + "smallest margin: 5 ticks (instruction 2, due at tick 40)\n",
+      }
+  })
+}
+
+test "a list with no numbers has nothing to repeat" with scenarios {
+  with_tool(() => {
+    write_program("wait 20; pulse r0, 5; acquire r0, 5; halt")
+    write_file("results", "# nothing yet\n")
+    expect run_command("run program --results {each("results", "-")} --repeat-results", input: "")
+      == CommandResult {
+        exit_code: 3,
+        stdout: "20 pulse amplitude=0 length=5 phase=0x00000000 margin=18 instruction=1\n"
+          + "played: 1 pulse, 0 measurements\n"
+          + "smallest margin: 18 ticks (instruction 1, due at tick 20)\n",
+        stderr: "pulseq: instruction 2 (acquire r0, 5) needs a measurement result, "
+          + "and --results has none for it\n",
+      }
+  })
+}
+
+test "a mistake in a list that repeats is only reported if the run reaches it" with scenarios {
+  command = "run program --results results --repeat-results --summary"
+  with_tool(() => {
+    write_program(five_echoes)
+    write_file("results", "5\n-7\n1x\n")
+    expect run_command(command)
+      == refusal("--results: line 3: expected a decimal number that fits in 32 bits")
+
+    write_file("results", "1 2 3 4 5 1x")
+    expect run_command(command).exit_code == 0
+  })
+}
+
+test "--repeat-results needs --results" with scenarios {
+  with_tool(() => {
+    write_program("wait 20; pulse r0, 5; halt")
+    result = run_command("run program --repeat-results")
+    expect result.exit_code == 2 and result.stdout == ""
+    expect result.stderr.starts_with("pulseq: --repeat-results needs --results")
+  })
+}
+
 const examples = embed "../examples/"
 
 test "the examples end as README.md says" with scenarios {

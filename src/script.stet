@@ -75,12 +75,54 @@ fn Scanner.finish(edit self) -> i32? fails BadResult {
 
 fn Scanner.bad_result(self) -> BadResult { BadResult { line_number: @line_number } }
 
-pub type Script { reader: io.Reader, scanner: Scanner }
+// To start again, a script keeps its numbers, up to this many. That's half a megabyte, and any more
+// would let memory grow with the run. A longer file is read again, but a pipe can't be.
+pub const max_kept = 131_072
 
-pub fn Script.new(take reader: io.Reader) -> Script { Script { reader, scanner: Scanner {} } }
+// A pipe had to start again, but had more numbers than were kept.
+pub data TooLongToRepeat {}
 
-// Returns none once the script has run out.
+// What a script does when it runs out.
+type Repeat =
+  | stop
+  | keep(limit: Int)  // It's in its first round, and has kept every number so far.
+  | replay(at: Int)   // It has run out, and the next number is the one that's kept at this place.
+  | reread            // It has too many numbers to keep.
+
+pub type Script { reader: io.Reader, scanner: Scanner, repeat: Repeat, kept: List<i32> }
+
+pub fn Script.new(take reader: io.Reader, repeats: Bool = false, limit: Int = max_kept) -> Script {
+  repeat: Repeat = if repeats { :keep(limit) } else { :stop }
+  Script { reader, scanner: Scanner {}, repeat, kept: [] }
+}
+
+// Returns none once the script has run out. One that repeats only does so if it has no numbers.
 pub fn Script.next(edit self) -> i32? {
+  match @repeat {
+    :stop => @read_number()
+    :keep(limit) => {
+      number = @read_number() else return @replay(0)
+      if @kept.size < limit { @kept.push(number) } else { @repeat = :reread }
+      number
+    }
+    :replay(at) => @replay(at)
+    :reread => {
+      if @read_number() is some(number) { return number }
+      if @reader.size() is none { fail TooLongToRepeat {} }
+      _ = @reader.seek(0)
+      @scanner = Scanner {}
+      @read_number()
+    }
+  }
+}
+
+fn Script.replay(edit self, at: Int) -> i32? {
+  @repeat = :replay(if at + 1 < @kept.size { at + 1 } else { 0 })
+  @kept.get(at)
+}
+
+// Returns the input's next number, or none at its end.
+fn Script.read_number(edit self) -> i32? {
   while @reader.fill(1) > 0 {
     var number: i32? = none, used = 0
     for index, byte in @reader.buffered() {

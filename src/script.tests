@@ -73,7 +73,7 @@ type Piece =
   | mark(MarkSize)  // A byte-order mark, or the start of one.
   | byte(u8)
 
-test "any script is read as it would be whole" (pieces: List<Piece>) {
+fn bytes_of(pieces: [Piece]) -> List<u8> {
   var bytes = List<u8>()
   for piece in pieces {
     match piece {
@@ -88,6 +88,11 @@ test "any script is read as it would be whole" (pieces: List<Piece>) {
     }
   }
 
+  bytes
+}
+
+test "any script is read as it would be whole" (pieces: List<Piece>) {
+  bytes = bytes_of(pieces)
   io.save("results", bytes)
   var script = Script(io.reader("results")), numbers = List<i32>(), bad_line: Int? = none
   {
@@ -97,4 +102,42 @@ test "any script is read as it would be whole" (pieces: List<Piece>) {
   }
 
   expect (numbers, bad_line) == plainly_read(bytes)
+}
+
+// Asks a script that repeats for `count` numbers. Returns those that it gave, and the line of any
+// mistake. It keeps at most `limit` of them, and otherwise reads its file again.
+fn repeated(bytes: [u8], count: Int, limit: Int) -> (List<i32>, Int?) {
+  io.save("results", bytes)
+  var script = Script(io.reader("results"), repeats: true, limit: limit), numbers = List<i32>()
+  for _ in 0..count {
+    next = script.next() catch BadResult(bad) { return (numbers, bad.line_number) }
+    if next is some(number) { numbers.push(number) }
+  }
+
+  (numbers, none)
+}
+
+test "a script's end never runs into its start" {
+  text = "{each("", mark)}{each("", "# 9\n")}1 -2 3{each("", " ", "\r", "\r\n", "#", " # 4")}"
+  expect repeated(text, 8, limit: each(0..=4)) == ([1, -2, 3, 1, -2, 3, 1, -2], none)
+}
+
+test "one number repeats, and no numbers don't" {
+  limit = each(0, 1, max_kept)
+  expect repeated("7", 3, limit) == ([7, 7, 7], none)
+  expect repeated(each("", mark, "\n", "# 7"), 3, limit) == ([], none)
+}
+
+test "a file of several chunks is read again from its first" {
+  numbers = List.filled_by(3000, i => i32(1000 * i - 7))
+  text = numbers.map(number => "{number}").join(" ")
+  expect repeated(text, 9000, limit: 100) == (numbers + numbers + numbers, none)
+}
+
+test "any script goes round and round, unless it has a mistake" (pieces: List<Piece>) {
+  bytes = bytes_of(pieces)
+  (numbers, bad_line) = plainly_read(bytes)
+  expected = if bad_line is none { numbers + numbers + numbers } else { numbers }
+  limit = each(0, numbers.size - 1, numbers.size, max_kept)
+  expect repeated(bytes, max(3 * numbers.size, 1), limit) == (expected, bad_line)
 }
