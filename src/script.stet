@@ -85,15 +85,16 @@ pub data TooLongToRepeat {}
 // What a script does when it runs out.
 type Repeat =
   | stop
-  | keep(limit: Int)  // It's in its first round, and has kept every number so far.
-  | replay(at: Int)   // It has run out, and the next number is the one that's kept at this place.
-  | reread            // It has too many numbers to keep.
+  | keep(limit: Size)  // It's in its first round, and has kept every number so far.
+  | replay(at: Int)    // It has run out, and the next number is the one that's kept at this place.
+  | reread             // It has too many numbers to keep.
 
 pub type Script { reader: io.Reader, scanner: Scanner, repeat: Repeat, kept: List<i32> }
 
-pub fn Script.new(take reader: io.Reader, repeats: Bool = false, limit: Int = max_kept) -> Script {
-  repeat: Repeat = if repeats { :keep(limit) } else { :stop }
-  Script { reader, scanner: Scanner {}, repeat, kept: [] }
+pub fn Script.new(take reader: io.Reader, repeats: Bool = false, limit: Size = max_kept) -> Script {
+  var kept = List<i32>()
+  if repeats { kept.reserve(limit) }  // Growing by steps would take half as much memory again.
+  Script { reader, scanner: Scanner {}, repeat: if repeats { :keep(limit) } else { :stop }, kept }
 }
 
 // Returns none once the script has run out. One that repeats only does so if it has no numbers.

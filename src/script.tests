@@ -106,7 +106,7 @@ test "any script is read as it would be whole" (pieces: List<Piece>) {
 
 // Asks a script that repeats for `count` numbers. Returns those that it gave, and the line of any
 // mistake. It keeps at most `limit` of them, and otherwise reads its file again.
-fn repeated(bytes: [u8], count: Int, limit: Int) -> (List<i32>, Int?) {
+fn repeated(bytes: [u8], count: Int, limit: Size) -> (List<i32>, Int?) {
   io.save("results", bytes)
   var script = Script(io.reader("results"), repeats: true, limit: limit), numbers = List<i32>()
   for _ in 0..count {
@@ -138,6 +138,6 @@ test "any script goes round and round, unless it has a mistake" (pieces: List<Pi
   bytes = bytes_of(pieces)
   (numbers, bad_line) = plainly_read(bytes)
   expected = if bad_line is none { numbers + numbers + numbers } else { numbers }
-  limit = each(0, numbers.size - 1, numbers.size, max_kept)
+  limit = each(0, max(numbers.size - 1, 0), numbers.size, max_kept)
   expect repeated(bytes, max(3 * numbers.size, 1), limit) == (expected, bad_line)
 }
