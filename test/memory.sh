@@ -18,6 +18,10 @@ a_line_each() { yes 1 | head -n "$1"; }
 one_line() { a_line_each "$1" | tr '\n' ' '; }
 after_a_comment() { printf '#'; one_line "$1"; echo; a_line_each "$1"; }
 
+# These write too few, so they have to repeat.
+just_two() { a_line_each 2; }
+a_third() { a_line_each $(($1 / 3 + 1)); }
+
 # Prints the peak, in KB, of $1 repetitions with the results that $2 writes, and the other options.
 # Each repetition has every kind of event, and stalls for the queue and for its measurement.
 peak_kb() {
@@ -58,6 +62,10 @@ expect_fixed_memory() {
 expect_fixed_memory a_line_each --results -
 expect_fixed_memory one_line --results - --summary
 expect_fixed_memory after_a_comment --results results --summary
+
+expect_fixed_memory just_two --results - --repeat-results --summary
+expect_fixed_memory a_line_each --results - --repeat-results --summary
+expect_fixed_memory a_third --results results --repeat-results --summary
 
 # Prints the peak, in KB, of $1 acquisitions into each of the bins, with the other options.
 averaging_peak_kb() {

@@ -1,0 +1,74 @@
+#!/bin/sh
+# Runs --repeat-results at full size, on real files and pipes.
+set -eu
+
+kept=131072
+
+# Runs `program` with --repeat-results and the results $1, and compares its output with `expected`.
+expect_output() {
+  "$PROGRAM" run program --results "$1" --repeat-results --summary > out
+  cmp expected out
+}
+
+# It goes round all the bins, and each acquisition has a weight of its own, so that the order of the
+# results matters.
+cat > source <<END
+       wait 50
+       set r3, 400000
+next:  add r1, r1, 1
+       weight r1
+       and r2, r1, 16383
+       acquire r2, 20
+       blt r1, r3, next
+       halt
+END
+"$PROGRAM" assemble source > program
+
+# Writes a list of $1 numbers, and the output that it should give.
+prepare() {
+  awk -v size="$1" 'BEGIN {
+    printf "\357\273\277" > "results"
+    for (i = 0; i < size; i++) {
+      list[i] = (i * 7919) % 2000003 - 1000000
+      printf "%s%d", (i ? "\n" : ""), list[i] > "results"
+    }
+
+    for (n = 1; n <= 400000; n++) {
+      sums[n % 16384] += n * list[(n - 1) % size]
+      counts[n % 16384]++
+    }
+
+    for (bin = 0; bin < 16384; bin++) {
+      printf "bin %d sum=%.0f count=%d\n", bin, sums[bin], counts[bin]
+    }
+
+    print "played: 0 pulses, 400,000 measurements"
+    print "smallest margin: 44 ticks (instruction 5, due at tick 50)"
+  }' > expected
+}
+
+# A list that's kept repeats wherever it comes from.
+for size in 127 $kept; do
+  prepare $size
+  expect_output results
+  cat results | expect_output -
+done
+
+# A longer one repeats from a file, even if that's standard input.
+prepare $((kept + 1))
+expect_output results
+expect_output - < results
+
+# From a pipe it's refused, whatever the pipe is called.
+refusal='--results: number 131073: a pipe can repeat at most 131,072 numbers, so put them in a file'
+for name in - /dev/stdin; do
+  code=0
+  cat results | "$PROGRAM" run program --results $name --repeat-results --summary > out 2> err \
+    || code=$?
+  [ "$code: $(cat err)" = "2: pulseq: $refusal" ] && [ ! -s out ] \
+    || { echo "$name: exit code $code: $(cat err)"; exit 1; }
+done
+
+# But it can be used to its last number.
+prepare 400000
+cat results | expect_output -
