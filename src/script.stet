@@ -89,9 +89,25 @@ type Repeat =
   | replay(at: Int)    // It has run out, and the next number is the one that's kept at this place.
   | reread             // It has too many numbers to keep.
 
-pub type Script { reader: io.Reader, scanner: Scanner, repeat: Repeat, kept: List<i32> }
+pub type Script {
+  reader: io.Reader,
+  scanner: Scanner,
+  repeat: Repeat,
+  kept: List<i32>,
+
+  // Every number that `next` has returned.
+  given: ProofOnly<List<i32>> = proof_only([]),
+}
+  // What's kept is all of the first round, and what's given is that, round and round.
+  claim if @repeat is :keep(_) { @given == @kept }
+  claim if @repeat is :replay(at) and @kept.size > 0 {
+    at == @given.size % @kept.size
+      and every i in 0..@given.size { @given[i] == @kept[i % @kept.size] }
+  }
 
 pub fn Script.new(take reader: io.Reader, repeats: Bool = false, limit: Size = max_kept) -> Script {
+  claim result.given.size == 0 and result.repeat == if repeats { :keep(limit) } else { :stop }
+
   var kept = List<i32>()
   if repeats { kept.reserve(limit) }  // Growing by steps would take half as much memory again.
   Script { reader, scanner: Scanner {}, repeat: if repeats { :keep(limit) } else { :stop }, kept }
@@ -99,27 +115,65 @@ pub fn Script.new(take reader: io.Reader, repeats: Bool = false, limit: Size = m
 
 // Returns none once the script has run out. One that repeats only does so if it has no numbers.
 pub fn Script.next(edit self) -> i32? {
-  match @repeat {
-    :stop => @read_number()
+  claim if succeeds {
+    @given == if result is some(number) { old @given + [number] } else { old @given }
+  }
+
+  // A number that's read is given at once, and nothing more is read until the next is needed.
+  claim before Script.read_number(_) { Script.read_number never returned some(_) }
+  claim if succeeds {
+    every Script.read_number returned read { read is none or result == read }
+  }
+
+  // A number comes from the input, unless that has ended and all of it was kept.
+  claim if succeeds and @repeat is not :replay(_) { last Script.read_number returned result }
+  claim if succeeds and @repeat is :replay(_) {
+    @kept == old @kept
+      and (result is none) == @kept.is_empty()
+      and (old @repeat is :replay(_)
+        or (old @repeat is :keep(_) and Script.read_number returned none))
+  }
+
+  // Only a script that was asked to repeat does so, and it goes on for as long as it's needed.
+  claim if succeeds and result is none and old @repeat is :keep(_) { @given.size == 0 }
+  claim match old @repeat {
+    :stop => @repeat is :stop
     :keep(limit) => {
-      number = @read_number() else return @replay(0)
-      if @kept.size < limit { @kept.push(number) } else { @repeat = :reread }
-      number
+      @repeat == :keep(limit)
+        or @repeat is :replay(_)
+        or (@repeat is :reread and @kept.size >= limit)
     }
-    :replay(at) => @replay(at)
-    :reread => {
-      if @read_number() is some(number) { return number }
+    :replay(_) => succeeds and @repeat is :replay(_)
+    :reread => @repeat is :reread
+  }
+
+  // Only one that was too long to keep is read again or refused, and only at its end.
+  claim before io.Reader.seek(_, _) { old @repeat is :reread and Script.read_number returned none }
+  claim if fails TooLongToRepeat(_) { old @repeat is :reread and Script.read_number returned none }
+
+  var next: i32? = none
+  if @repeat is not :replay(_) { next = @read_number() }
+  match @repeat {
+    :stop | :replay(_) => {}
+    :keep(limit) => match next {
+      none => @repeat = :replay(0)
+      some(number) => if @kept.size < limit { @kept.push(number) } else { @repeat = :reread }
+    }
+    :reread => if next is none {
       if @reader.size() is none { fail TooLongToRepeat {} }
       _ = @reader.seek(0)
       @scanner = Scanner {}
-      @read_number()
+      next = @read_number()
     }
   }
-}
 
-fn Script.replay(edit self, at: Int) -> i32? {
-  @repeat = :replay(if at + 1 < @kept.size { at + 1 } else { 0 })
-  @kept.get(at)
+  if @repeat is :replay(at) {
+    next = @kept.get(at)
+    @repeat = :replay(if at < @kept.size - 1 { at + 1 } else { 0 })
+  }
+
+  if next is some(number) { @given = proof_only(@given + [number]) }
+  next
 }
 
 // Returns the input's next number, or none at its end.
