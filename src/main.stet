@@ -9,7 +9,7 @@ import ./assembly
 import ./experiment
 import ./instructions { Instruction }
 import ./processor { Processor }
-import ./receiver { Receiver }
+import ./receiver { Bin, BinNumber, Receiver }
 import ./report
 import ./script { BadResult, Script, TooLongToRepeat, max_kept }
 import ./summary { Summary }
@@ -88,6 +88,31 @@ fn list(file: cli.File) {
   io.with_stdout(add => add(assembly.listing(program)))
 }
 
+// README.md's line for a bin. It shares nothing with the code that makes one.
+spec fn bin_line(number: Int, bin: Bin) -> [u8] {
+  "bin {number} sum={bin.sum} count={bin.count}\n".bytes
+}
+
+// Prints all that follows the schedule.
+fn print_ending(sums: Receiver, used: [BinNumber], summary: Summary) {
+  claim if succeeds {
+    last report.summary_text returned text
+      and io.printed() == used.flat_map(number => bin_line(number, sums.bins[number])) + text.bytes
+  }
+
+  io.with_stdout(add => {
+    // These go out a line at a time, so that longer sums take no more memory.
+    var line = ""
+    for number in used {
+      line.clear()
+      report.add_bin(edit line, number, sums.bins[number])
+      add(line)
+    }
+
+    add(report.summary_text(summary))
+  })
+}
+
 // Whether a line has been made and written for each event that has been queued. `experiment.run`
 // claims that `Summary.add` is called once for each, and those calls are quicker to count.
 spec fn has_every_line() -> Bool {
@@ -114,6 +139,15 @@ fn run(file: cli.File, options: RunOptions) {
   claim before report.summary_text(_) { Receiver.used_bins.calls.size == 1 }
   claim if succeeds { report.summary_text.calls.size == 1 }
 
+  // Nothing is printed but the schedule and then the ending, whose every byte is claimed above.
+  claim never uses Stdout except [Stdout.write, Stdout.flush]
+  claim before print_ending(_, _, _) {
+    Stdout.write.calls.size == if options.summary { 0 } else { Summary.add.calls.size }
+  }
+
+  claim before Stdout.write(_) { print_ending never returned _ }
+  claim if succeeds { print_ending.calls.size == 1 }
+
   program = read_program(file)
   var results: Script? = none
   if options.results is some(named) {
@@ -134,14 +168,7 @@ fn run(file: cli.File, options: RunOptions) {
       },
     )
 
-    // These go out a line at a time, so that longer sums take no more memory.
-    for number in outcome.receiver.used_bins() {
-      line.clear()
-      report.add_bin(edit line, number, outcome.receiver.bins[number])
-      add(line)
-    }
-
-    add(report.summary_text(outcome.summary))
+    print_ending(outcome.receiver, outcome.receiver.used_bins(), outcome.summary)
     if outcome.stop is some(stop) {
       exit_code = if stop is :late(_) { late_code } else { stopped_code }
       stopped = Failure { exit_code, message: report.stop_text(stop, program, outcome.address) }
@@ -186,6 +213,10 @@ fn main() -> u8 {
   // Each bin that the run used gets one line before the summary, in order, and no other bin does.
   claim before Receiver.used_bins(sums) {
     last experiment.run returned outcome and sums == outcome.receiver
+  }
+
+  claim before print_ending(sums, used, _) {
+    last Receiver.used_bins(from) returned listed and sums == from and used == listed
   }
 
   claim before report.add_bin(_, number, bin) {

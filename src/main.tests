@@ -273,6 +273,23 @@ test "each bin that was used is printed before the summary, lowest first" with s
   })
 }
 
+test "a bin has one line after the schedule, however large its count" with scenarios {
+  count = each(1000, 1001, 5000)
+  with_tool(() => {
+    write_program(
+      "wait 20; set r1, {count}; again: acquire r0, 9; sub r1, r1, 1; bne r1, r0, again; halt"
+    )
+
+    lines = run_command("run program --results -", input: "3 ".repeat(count)).stdout.lines()
+    expect lines[..count].all(line => line.contains(" acquire bin=0 "))
+    expect lines[count..] == [
+      "bin 0 sum={3 * count} count={count}",
+      "played: 0 pulses, {count.with_commas()} measurements",
+      "smallest margin: 17 ticks (instruction 2, due at tick 20)",
+    ]
+  })
+}
+
 test "a bin that doesn't exist stops the run, and the sums so far are printed" with scenarios {
   with_tool(() => {
     write_program("wait 20; set r1, 16384; sub r2, r1, 1; acquire r2, 4; acquire r1, 4; halt")

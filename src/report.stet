@@ -29,6 +29,8 @@ pub fn add_bin(edit out: Text, number: BinNumber, bin: Bin) {
 }
 
 pub fn summary_text(summary: Summary) -> Text {
+  claim result.starts_with("played: ")  // So no other line can come in ahead of it.
+
   counts = "{summary.pulses.with_noun("pulse")}, {summary.measurements.with_noun("measurement")}"
   margin = summary.smallest else return "played: {counts}\nsmallest margin: none\n"
   place = "instruction {margin.address}, due at tick {margin.tick}"
