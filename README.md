@@ -38,9 +38,22 @@ the schedule, lowest first:
     played: 130 pulses, 128 measurements
     smallest margin: 42 ticks (instruction 7, due at tick 50)
 
+Its results hold one phase cycle, which is two shots. For a million shots, have them start again:
+
+    $ sed 's/set r1, 2 /set r1, 1000000 /' examples/echo_train.seq > million.seq
+    $ ./pulseq assemble million.seq > million.bin
+    $ ./pulseq run million.bin --results examples/echo_train.results --repeat-results --summary
+    bin 0 sum=640000000 count=1000000
+    bin 1 sum=630000000 count=1000000
+    …
+    bin 63 sum=10000000 count=1000000
+    played: 65,000,000 pulses, 64,000,000 measurements
+    smallest margin: 42 ticks (instruction 7, due at tick 50)
+
 | Option of `run` | |
 |-|-|
 | `--results FILE` | One signed decimal number for each `measure` or `acquire`, between blanks, with `#` comments. `-` reads standard input, so `yes 1` can feed any number of repetitions |
+| `--repeat-results` | Starts the results again from their first number whenever they run out. It needs `--results` |
 | `--summary` | Leaves out the schedule, but keeps the sums |
 | `--max-steps N` | Stops after N instructions. Without it, an endless loop runs for ever |
 
@@ -56,7 +69,9 @@ file or output that couldn't be written, and 3 if the run stopped for another re
 A program holds at most 65,536 instructions, which is 524,288 bytes, and a source at most 8,388,608
 bytes. A longer file is refused before any other mistake in it, even if it's endless. The message
 names instruction 65536, or the line of the first byte too many. `assemble` also refuses a 65,537th
-instruction, and names its line. Results have no limit.
+instruction, and names its line. Results have no limit, but a pipe can only repeat if it has at most
+131,072 numbers, since they have to be kept in memory. A longer one is refused when it would have to
+start again. A file of any length can repeat, by name or as `--results - < FILE`.
 
 ## The machine
 There are 16 registers of 32 bits, and r0 is always zero. Arithmetic wraps. Below, `x` is a number,
@@ -114,8 +129,14 @@ register; and x's number or the target, as four bytes with the lowest first. Unu
   that stops the run, and stalls make no difference. A sum is only called too large if it is.
 - **Reading a sum.** A `total` doesn't begin until every acquisition for its bin has ended, so nor
   does a branch on it. Other bins don't hold it up. It gives the exact sum, or stops the run if
-  there's no such bin or the sum doesn't fit. Before the summary, one line is made for each bin that
-  the run used, lowest first, from the run's own sums. Its text, and writing it, are only tested.
+  there's no such bin or the sum doesn't fit.
+- **The bins' lines.** Between the schedule and the summary, there's one line for each bin that the
+  run used, lowest first, with the run's own sum and count. Not a byte more is printed there, with
+  or without `--summary`.
+- **Repeated results.** Each number that's read from the list is handed out once, as it's read. With
+  `--repeat-results`, a list that was kept then goes round and round in that order, with none
+  skipped, changed or used twice in a round, and never runs out unless it's empty. Reading the
+  numbers, and starting a file of more than 131,072 again, are only tested.
 - **Phase.** It starts at 0, advances by the frequency on each tick, and otherwise changes only as
   `phase` and `rotate` ask. Two processors that differ only in how they've stalled play the same
   event for an instruction, on the same tick and with the same phase, unless one of them stops.
@@ -144,26 +165,30 @@ The compiler also checks that a run allocates no memory, apart from reading resu
 That covers the receiver's bins.
 
 ## What's only tested
-- The text of the schedule, the sums, the summary and the messages, and the other exit codes. Their
-  numbers are read back for generated values, and test/run.sh compares every line of a million-pulse
-  schedule, and of the largest program's. test/averaging.sh compares every bin's line after two
-  million acquisitions.
+- The text of the schedule, the summary and the messages, and the other exit codes. Their numbers
+  are read back for generated values, and test/run.sh compares every line of a million-pulse
+  schedule, and of the largest program's.
 - Which reason is given for a bad length, a bad bin, a sum that doesn't fit, a missing result or the
   end of the clock.
 - Reading the results, which is compared with a plain reader, and that each `measure` or `acquire`
   takes the next one.
+- That `--repeat-results` turns repeating on, that a list of up to 131,072 numbers is kept, and that
+  a longer file repeats and a longer pipe is refused (test/repeat.sh).
 - Which opcode stands for which instruction, which flaw a refusal gives, and `assemble` and `list`.
   That includes the ranges of numbers, and that line endings don't change what a source means.
 - That a huge file is refused without being read to its end, and that a source exactly at a limit is
   accepted (test/limits.sh).
 - Fixed memory for the whole command. test/memory.sh expects three million repetitions to take
   within 1 MB of what two do, and the same of three million acquisitions against two into each bin.
-  It's skipped on a machine without GNU time.
+  It also tries `--repeat-results`, whose kept numbers take up to half a megabyte. It's skipped on a
+  machine without GNU time.
 
-Whole runs are also compared with a model that steps one tick at a time.
+Whole runs are also compared with a model that steps one tick at a time, and test/averaging.sh
+compares every bin's line after two million acquisitions.
 
 Measured by hand, examples/echo.seq takes about 1.3 MB, for two shots or for ten million. The ten
 million, which are 120 million instructions, take under a second with `--summary`, and about 4 s
 with their schedule. Ten million acquisitions of examples/echo_train.seq take the same memory, and
-half a second with `--summary`. The program itself is held in memory whole. The worst source that
-was tried, 8 MB of empty lines, takes about 160 MB and 0.2 s to assemble.
+half a second with `--summary`. The million shots above take that memory too, and about 3 s. The
+program itself is held in memory whole. The worst source that was tried, 8 MB of empty lines, takes
+about 160 MB and 0.2 s to assemble.

@@ -618,3 +618,21 @@ test "the echo train keeps up, and its phase cycle cancels the offset" with scen
     }
   })
 }
+
+test "with its results repeated, the echo train runs for any number of shots" with scenarios {
+  var sums = ""
+  for echo in 0..64 {
+    sums.add("bin {echo} sum={1002 * (640 - 10 * echo)} count=1002\n")
+  }
+
+  with_tool(() => {
+    for (file, bytes) in examples { write_file(file, bytes) }
+    source = read_file("echo_train.seq") else panic("no such example")
+    write_program(source.replace("set r1, 2 ", "set r1, 1002 "))
+    expect run_command("run program --results echo_train.results --repeat-results --summary")
+      == CommandResult {
+        stdout: "{sums}played: 65,130 pulses, 64,128 measurements\n"
+          + "smallest margin: 42 ticks (instruction 7, due at tick 50)\n",
+      }
+  })
+}
