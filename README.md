@@ -115,51 +115,55 @@ register; and x's number or the target, as four bytes with the lowest first. Unu
 - **The margin** is an event's tick, less the tick that it reached the queue. Below 0, it's late.
 
 ## What's proved
-- **Exact ticks.** An instruction for the timeline queues the event that it asks for, with its own
-  amplitude, length, angle, bin or weight, for exactly the cursor's tick. Or else the run stops at
-  that instruction. If its length and bin are valid, it's called late exactly when it would arrive
-  after its tick, having stalled no longer than it had to. The cursor moves just as described above.
-  Without `--summary`, the command adds one line to its output for each queued event, in order.
-- **Measurements.** A branch on a measurement's register, or any other instruction that names it as
-  an input, doesn't begin until that measurement has ended. The register holds the result that the
-  measurement was given, until an instruction replaces it.
+These rules are proved of what the emulator works out. Telling you about it is only tested, unless a
+rule says otherwise. That includes the text of the schedule and the summary, and that a run which
+was late or stopped says so, with the right instruction and exit code.
+
+- **Exact ticks.** An instruction for the timeline queues the event that it asks for, on exactly the
+  cursor's tick, or else the run stops at that instruction. If its length and bin are valid, it's
+  late exactly when it would arrive after its tick, having stalled no longer than it had to. The
+  cursor moves just as described above.
+- **Measurements.** A branch on a measurement's register, or any other instruction that reads it,
+  doesn't begin until that measurement has ended. The register holds the measurement's result until
+  an instruction replaces it.
 - **Sums.** A bin's sum is exactly the weighted sum of the acquisitions made for it, with no
-  wrapping, and its count is how many there were. An `acquire` adds the result that it was given
-  once, to its own bin, with the latest weight. Nothing else changes a bin, not even an `acquire`
-  that stops the run, and stalls make no difference. A sum is only called too large if it is.
-- **Reading a sum.** A `total` doesn't begin until every acquisition for its bin has ended, so nor
-  does a branch on it. Other bins don't hold it up. It gives the exact sum, or stops the run if
-  there's no such bin or the sum doesn't fit.
-- **The bins' lines.** Between the schedule and the summary, there's one line for each bin that the
-  run used, lowest first, with the run's own sum and count. Not a byte more is printed there, with
-  or without `--summary`.
-- **Repeated results.** Each number that's read from the list is handed out once, as it's read. With
-  `--repeat-results`, a list that was kept then goes round and round in that order, with none
-  skipped, changed or used twice in a round, and never runs out unless it's empty. Reading the
-  numbers, and starting a file of more than 131,072 again, are only tested.
+  wrapping, and its count is how many there were. An `acquire` adds its result once, to its own bin,
+  with the latest weight. Nothing else changes a bin, not even an `acquire` that stops the run, and
+  stalls make no difference. A sum is only called too large if it is.
+- **Reading a sum.** A `total` doesn't begin until every acquisition that's queued for its bin has
+  ended, so nor does a branch on it. Other bins don't hold it up. It gives the exact sum, or stops
+  the run if there's no such bin or the sum doesn't fit.
+- **Repeated results.** With `--repeat-results`, measurements take the list's numbers in order,
+  round and round, with none skipped, changed or used twice in a round. Part of that is proved: a
+  list that repeats from memory gives its numbers in the order that they were read, and never runs
+  out unless it's empty. Reading them, giving each measurement the next one, and repeating a file of
+  more than 131,072 numbers are only tested.
 - **Phase.** It starts at 0, advances by the frequency on each tick, and otherwise changes only as
-  `phase` and `rotate` ask. Two processors that differ only in how they've stalled play the same
-  event for an instruction, on the same tick and with the same phase, unless one of them stops.
+  `phase` and `rotate` ask. A stall can make an event late, but can't change its tick or its phase.
 - **The queue.** No more than eight events are ever waiting, and an instruction that needs a slot
   doesn't begin until one is free.
-- **The margin.** The summary holds the smallest margin of the run, with the tick and the
-  instruction of the first event that had it. After a late stop, those are the late instruction's.
-- **Your program, your options, your summary.** What's run is all that was decoded from all of the
-  file that you named, unless that changed while it was read. It's run with your `--max-steps`, and
-  stops for that after exactly so many instructions. The summary counts each queued pulse and
-  measurement once. Unless the exit code is 2, a run's output ends with the text that was made from
-  its own summary. Making that text is only tested.
-- **The processor.** Each instruction computes, branches and takes the ticks that are given above. A
-  run follows its program from address 0 until it reaches a `halt`, the program's end, `--max-steps`
-  or an instruction that fails, and knows the address where that happened.
-- **The program's bytes.** A file is accepted exactly when it has at most 65,536 instructions, all
-  whole and valid, and each is read from its own eight bytes. A refusal holds the address of the
-  first one too many, or else of the one that's cut short, or else of the first that's invalid.
-  `assemble` accepts no source that's over either limit.
-- **Lost output.** If the system says that the output couldn't be written, the exit code is 2, even
-  for a run that was late or had stopped. A closed pipe, as with `| head`, ends it with 141 instead.
-- **No crashes.** The program's own code can't index out of range or overflow, apart from 64-bit
-  counts of steps, events and lines, which are checked as it runs.
+- **The summary.** It counts each queued pulse and measurement once. It holds the smallest margin of
+  the run, with the tick and the instruction of the first event that had it. After a late stop,
+  those are the late instruction's.
+- **The output.** Unless the exit code is 2, a run prints each queued event once and in order, or
+  none with `--summary`, and later its own summary. Between those, there's one line for each bin
+  that it used, lowest first, with the bin's sum and count, and not a byte more. That each event
+  takes just one line, and that nothing comes before the schedule or after the summary, are only
+  tested.
+- **Your whole program.** What's run is all of the file that you named, unless that changed while it
+  was read. If it goes on for long enough, `--max-steps N` stops it after exactly N instructions.
+- **The processor.** Each instruction computes, branches and takes the ticks that are given above.
+  Unless the exit code is 2, a run follows its program from address 0 until it reaches a `halt`, the
+  program's end, `--max-steps` or an instruction that fails.
+- **The program's bytes.** A program is only accepted if it has at most 65,536 instructions, all
+  whole and valid, and each is read from its own eight bytes. The check of those bytes passes every
+  such program. Otherwise it picks out the first instruction too many, or else the one that's cut
+  short, or else the first that's invalid. `assemble` never makes more than 65,536 instructions.
+- **Lost output.** If the system says that the output of `run`, `assemble` or `list` couldn't be
+  written, the exit code is 2, even for a run that was late or had stopped. A closed pipe, as with
+  `| head`, is the exception, and ends the command with 141.
+- **No bad index or overflow.** The program's own code can't index out of range or overflow, apart
+  from 64-bit counts of steps, events and lines, which are checked as it runs.
 
 The compiler also checks that a run allocates no memory, apart from reading results and printing.
 That covers the receiver's bins.
@@ -172,12 +176,13 @@ That covers the receiver's bins.
   end of the clock.
 - Reading the results, which is compared with a plain reader, and that each `measure` or `acquire`
   takes the next one.
-- That `--repeat-results` turns repeating on, that a list of up to 131,072 numbers is kept, and that
-  a longer file repeats and a longer pipe is refused (test/repeat.sh).
+- That the results come from the file that `--results` names, and that `--repeat-results` turns
+  repeating on. Also that a list of up to 131,072 numbers repeats from memory, and that a longer
+  file repeats and a longer pipe is refused (test/repeat.sh).
 - Which opcode stands for which instruction, which flaw a refusal gives, and `assemble` and `list`.
   That includes the ranges of numbers, and that line endings don't change what a source means.
-- That a huge file is refused without being read to its end, and that a source exactly at a limit is
-  accepted (test/limits.sh).
+- That a source of more than 8,388,608 bytes is refused and not cut short, that a huge file isn't
+  read to its end, and that a program or a source exactly at a limit is accepted (test/limits.sh).
 - Fixed memory for the whole command. test/memory.sh expects three million repetitions to take
   within 1 MB of what two do, and the same of three million acquisitions against two into each bin.
   It also tries `--repeat-results`, whose kept numbers take up to half a megabyte. It's skipped on a
