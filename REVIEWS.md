@@ -47,3 +47,38 @@ These three are already settled as rules, and are listed only because they can s
   That's easier to meet now, since a file of more than 131,072 numbers is read again in every round.
 - **Leftover results aren't reported.** examples/feedback.seq ran to its halt on the echo train's.
 - **Ctrl-C loses buffered output.** `wait 10`, `pulse r0, 5`, `jump 2` left an empty file.
+
+## 2027-01-07: a second look, where the review above didn't go
+No new bug was found. The two above are still there, since the code hasn't changed. Tried, on the
+built command:
+- 20,000 examples with typos, against an assembler written for this review, and 20,000 with damaged
+  bytes. Each gave the same bytes, or was refused at the same line or instruction. The damaged
+  programs that were still valid ran with no crash, and came back whole from `list` and `assemble`.
+- Counts past 2^32: 4.5 billion acquisitions into one bin, a mistake on line 4,400,000,001, and
+  repeating a 4.4 GB file. Each was exact, and took under 2 MB and under a minute.
+- Results and output through sockets and non-blocking pipes, and a run that's suspended and resumed.
+  A connection that's reset or a terminal that hangs up is an error, and isn't repeated as a list.
+- A program that's rewritten while it's read, 3,000 times. No run halted on a mixture of versions.
+- Odd command lines and file names, `..` after a link, files in /proc, one pipe for both the program
+  and its results, a full or closed standard error, and small limits on the stack and on files.
+- Nine sources of about 8 MB, such as a million labels or one line of commas. None took over 0.2 s.
+
+### For the owner to decide
+None of these breaks a written rule. The first four can give a wrong answer with no warning.
+
+- **Should a second `--results` be refused?** Only the last is used, and the others aren't even
+  opened. With the echo train's two shots in a file each, `--results shot1 --results shot2
+  --repeat-results` gave `bin 0 sum=0` in place of 1280, and exited with 0.
+- **Should there be a shift that keeps the sign?** `shr` shifts in zeros, as README.md says, but
+  it's the only instruction that divides, and sums are signed. Averaging the results -4 and -6 by
+  `total r1, 0` and `shr r1, r1, 1` gave a pulse of amplitude 2147483643 in place of -5.
+- **Should `list` print labels?** Its output assembles, but its targets are addresses, so adding a
+  line breaks its loops. With `wait 100` put before the echo train's listing, the inner loop took in
+  `set r4, 0`, and all 128 results went to bin 0. The spin echo halted with an extra `freq` played.
+- **Should results that end with no line ending get a note?** The ticket allows them, so a file
+  that's cut inside its last number looks whole. Without its last two bytes,
+  examples/echo_train.results gave `bin 63 sum=911` in place of 20, and exited with 0.
+- **Should more ways to write a number be accepted?** `rotate +0x40000000` is refused, though
+  `-0x40000000`, `+1073741824` and `r0+0x40000000` work. So are `wait 0X10`, `wait 20+r1` and, by
+  NOTES.md's rule, `phase 2147483648`, which is half a turn. Each gets "expected a number that fits
+  in 32 bits", which doesn't say what to change.
