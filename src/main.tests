@@ -589,6 +589,27 @@ test "--repeat-results needs --results" with scenarios {
   })
 }
 
+// Each shot acquires into bin 0 and then bin 1.
+fn two_bin_shots(shots: Int) -> Text {
+  "wait 50; set r1, {shots}; set r5, 2; shot: set r4, 0;"
+    + "echo: acquire r4, 8; wait 20; add r4, r4, 1; bne r4, r5, echo;"
+    + "sub r1, r1, 1; bne r1, r0, shot; halt"
+}
+
+test "a second --results or --max-steps is refused" with scenarios {
+  with_tool(() => {
+    write_program(two_bin_shots(2))
+    write_file("shot1", "640 630\n")
+    write_file("shot2", "600 590\n")
+    expect run_command("run program --results shot1 --results shot2 --repeat-results --summary")
+      == refusal("--results was given twice (see --help)")
+
+    write_program("wait 10; pulse r0, 5; halt")
+    expect run_command("run program --max-steps 3 --max-steps 3")
+      == refusal("--max-steps was given twice (see --help)")
+  })
+}
+
 const examples = embed "../examples/"
 
 test "the examples end as README.md says" with scenarios {
