@@ -610,6 +610,37 @@ test "a second --results or --max-steps is refused" with scenarios {
   })
 }
 
+table Argument | text: Str       | name: Str {
+  file         | "--results one" | "--results"
+  other_file   | "--results=two" | "--results"
+  input        | "--results -"   | "--results"
+  few_steps    | "--max-steps 1" | "--max-steps"
+  many_steps   | "--max-steps=9" | "--max-steps"
+  summary      | "--summary"     | "--summary"
+}
+
+type Arguments = List<Argument> where it.size <= 4
+
+test "every results file and step limit is used, or nothing runs" (given: Arguments)
+    with scenarios {
+  repeated = ["--results", "--max-steps"].filter(name => given.count(it => it.name == name) > 1)
+  with_tool(() => {
+    write_program("wait 10; acquire r0, 5; halt")
+    write_file("one", "1")
+    write_file("two", "2")
+    result = run_command("run program {given.map(it => it.text).join(" ")}", input: "3")
+    if not repeated.is_empty() {
+      expect repeated.any(name => result == refusal("{name} was given twice (see --help)"))
+    } else if given.has(:few_steps) {
+      expect result.stderr.starts_with("pulseq: --max-steps ran out before instruction 1 ")
+    } else {
+      for (source, sum) in [(Argument.file, 1), (:other_file, 2), (:input, 3)] {
+        expect result.stdout.contains("bin 0 sum={sum} count=1\n") == given.has(source)
+      }
+    }
+  })
+}
+
 const examples = embed "../examples/"
 
 test "the examples end as README.md says" with scenarios {
