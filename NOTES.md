@@ -29,6 +29,7 @@
     None is skipped, changed or used twice in one round.
 14. Between the schedule and the summary, there is one line for each bin that was used, and nothing
     else.
+15. No results file or step limit that I give is passed over for another.
 
 ## Other rules
 - An event that reaches the queue on its own tick is on time, with a margin of 0.
@@ -57,6 +58,7 @@
 - A piped list that's too long to repeat is used to its end. It's only refused if a measurement then
   needs another result, and that ends the run as a mistake in the results does.
 - `--repeat-results` without `--results` is a bad command line, even if nothing is measured.
+- `--summary` and `--repeat-results` may be given twice, since nothing is passed over.
 - A results file mustn't be changed during a run, and the program needn't detect that.
 - Ctrl-C may lose output that's still buffered.
 - Writing to a register that a measurement has yet to fill doesn't stall, and drops that result.

@@ -57,6 +57,8 @@ Its results hold one phase cycle, which is two shots. For a million shots, have 
 | `--summary` | Leaves out the schedule, but keeps the sums |
 | `--max-steps N` | Stops after N instructions. Without it, an endless loop runs for ever |
 
+Giving `--results` or `--max-steps` twice is a bad command line, even with the same value.
+
 It exits with 0 if the program halted, 1 if an instruction was late, 2 for a bad command line, a bad
 file or output that couldn't be written, and 3 if the run stopped for another reason.
 

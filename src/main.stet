@@ -236,7 +236,7 @@ fn main() -> u8 {
 
   claim result == bad_input_code or not (experiment.run returned _) or ends_with_summary()
 
-  command = cli.read<Command>("pulseq") catch e { return cli.report(e) }
+  command = cli.read<Command>("pulseq", reject_repeats: true) catch e { return cli.report(e) }
   perform(command) catch e {
     failure = match e {
       Failure(failure) => failure
