@@ -610,6 +610,44 @@ test "a second --results or --max-steps is refused" with scenarios {
   })
 }
 
+fn round_warning(used: Int, size: Int) -> Text {
+  "pulseq: warning: the last round of results used only {used} of {size} numbers\n"
+}
+
+test "a list that has lost a number gets a warning" with scenarios {
+  with_tool(() => {
+    write_program(two_bin_shots(4))
+    write_file("results", "1 10\n100 # the fourth is lost\n")
+    expect run_command("run program --results results --repeat-results --summary")
+      == CommandResult {
+        stdout: "bin 0 sum=112 count=4\nbin 1 sum=121 count=4\nplayed: 0 pulses, 8 measurements\n"
+          + "smallest margin: 45 ticks (instruction 4, due at tick 50)\n",
+        stderr: round_warning(2, 3),
+      }
+  })
+}
+
+test "the warning leaves the schedule as it is" with scenarios {
+  output = """
+    50 acquire bin=0 length=8 phase=0x00000000 margin=45 instruction=4
+    78 acquire bin=1 length=8 phase=0x00000000 margin=67 instruction=4
+    106 acquire bin=0 length=8 phase=0x00000000 margin=86 instruction=4
+    134 acquire bin=1 length=8 phase=0x00000000 margin=108 instruction=4
+    162 acquire bin=0 length=8 phase=0x00000000 margin=127 instruction=4
+    190 acquire bin=1 length=8 phase=0x00000000 margin=149 instruction=4
+    bin 0 sum=20 count=3
+    bin 1 sum=38 count=3
+    played: 0 pulses, 6 measurements
+    smallest margin: 45 ticks (instruction 4, due at tick 50)
+    """
+
+  with_tool(() => {
+    write_program(two_bin_shots(3))
+    expect run_command("run program --results - --repeat-results", input: "5 -7 12 40 3\n")
+      == CommandResult { stdout: "{output}\n", stderr: round_warning(1, 5) }
+  })
+}
+
 table Argument | text: Str       | name: Str {
   file         | "--results one" | "--results"
   other_file   | "--results=two" | "--results"
