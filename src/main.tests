@@ -648,6 +648,30 @@ test "the warning leaves the schedule as it is" with scenarios {
   })
 }
 
+test "a run warns exactly when it halts partway through a later round" with scenarios {
+  size = each(1..=4)
+  (ending, exit_code) =
+    each(("halt", 0), ("mul r1, r1, 1;".repeat(20) + "pulse r0, 1", 1), ("wait -1", 3))
+  with_tool(() => {
+    write_file("results", "7\n".repeat(size))
+    var round = 1, used = 0
+    for count in 0..=3 * size {
+      write_program("wait 20;" + "acquire r0, 2;".repeat(count) + ending)
+      result = run_command("run program --results results --repeat-results")
+      expect result.exit_code == exit_code
+      if exit_code == 0 {
+        expect result.stderr
+          == if round > 1 and used < size { round_warning(used, size) } else { "" }
+      } else {
+        expect not result.stderr.contains("warning")
+      }
+
+      if used == size { (round, used) = (round + 1, 0) }
+      used += 1
+    }
+  })
+}
+
 table Argument | text: Str       | name: Str {
   file         | "--results one" | "--results"
   other_file   | "--results=two" | "--results"

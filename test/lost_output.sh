@@ -39,3 +39,9 @@ expect_run_reports_loss 3 'wait 2; pulse r0, 1; wait -1'
 expect_run_reports_loss 3 'wait 2; pulse r0, 1; measure r1, 1'
 expect_run_reports_loss 3 'wait 2; pulse r0, 1; total r1, -1'
 expect_run_reports_loss 3 'wait 2; pulse r0, 1'
+
+# A run whose output was lost has no warning about its last round of results.
+printf 'wait 9\nmeasure r0, 1\nmeasure r0, 1\nmeasure r0, 1\nhalt\n' > source
+"$PROGRAM" assemble source > program
+echo 1 2 > results
+expect_loss_reported 0 run program --results results --repeat-results

@@ -4,10 +4,12 @@ set -eu
 
 kept=131072
 
-# Runs `program` with --repeat-results and the results $1, and compares its output with `expected`.
+# Runs `program` with --repeat-results and the results $1, and compares its output with `expected`,
+# and its messages with `warning`.
 expect_output() {
-  "$PROGRAM" run program --results "$1" --repeat-results --summary > out
+  "$PROGRAM" run program --results "$1" --repeat-results --summary > out 2> err
   cmp expected out
+  diff warning err
 }
 
 # It goes round all the bins, and each acquisition has a weight of its own, so that the order of the
@@ -24,7 +26,7 @@ next:  add r1, r1, 1
 END
 "$PROGRAM" assemble source > program
 
-# Writes a list of $1 numbers, and the output that it should give.
+# Writes a list of $1 numbers, and the output and the warning that it should give.
 prepare() {
   awk -v size="$1" 'BEGIN {
     printf "\357\273\277" > "results"
@@ -44,20 +46,29 @@ prepare() {
 
     print "played: 0 pulses, 400,000 measurements"
     print "smallest margin: 44 ticks (instruction 5, due at tick 50)"
+
+    printf "" > "warning"
+    if (size < 400000 && 400000 % size) {
+      printf "pulseq: warning: the last round of results used only %d of %d numbers\n",
+        400000 % size, size > "warning"
+    }
   }' > expected
 }
 
 # A list that's kept repeats wherever it comes from.
-for size in 127 $kept; do
+for size in 127 100000 $kept; do
   prepare $size
   expect_output results
   cat results | expect_output -
 done
 
-# A longer one repeats from a file, even if that's standard input.
-prepare $((kept + 1))
-expect_output results
-expect_output - < results
+# A longer one repeats from a file, even if that's standard input. These end on a whole round, just
+# before or after one, in the first round, and partway through the fourth.
+for size in 200000 200001 399999 400001 $((kept + 1)); do
+  prepare $size
+  expect_output results
+  expect_output - < results
+done
 
 # From a pipe it's refused, whatever the pipe is called.
 refusal='--results: number 131073: a pipe can repeat at most 131,072 numbers, so put them in a file'
