@@ -30,6 +30,8 @@
 14. Between the schedule and the summary, there is one line for each bin that was used, and nothing
     else.
 15. No results file or step limit that I give is passed over for another.
+16. A run that halts warns me exactly when it has started its results again and left the last round
+    unfinished, with the right two numbers.
 
 ## Other rules
 - An event that reaches the queue on its own tick is on time, with a margin of 0.
@@ -55,6 +57,8 @@
 - Results are read as they're needed, so any that are left over aren't checked or reported.
 - Starting the results again takes no ticks and prints nothing, even in the middle of a shot. Each
   round reads as the first did, so the list's last number or comment never runs into its first.
+- The warning about an unfinished round comes after the output. If it can't be written, the exit
+  code is still 0.
 - A piped list that's too long to repeat is used to its end. It's only refused if a measurement then
   needs another result, and that ends the run as a mistake in the results does.
 - `--repeat-results` without `--results` is a bad command line, even if nothing is measured.

@@ -50,6 +50,15 @@ Its results hold one phase cycle, which is two shots. For a million shots, have 
     played: 65,000,000 pulses, 64,000,000 measurements
     smallest margin: 42 ticks (instruction 7, due at tick 50)
 
+A list that has lost a number drifts across the bins. So if a run halts partway through its second
+or a later round of results, it says so on standard error, and still exits with 0:
+
+    pulseq: warning: the last round of results used only 47 of 127 numbers
+
+There's no warning if the last round was whole, if the list never started again, or if the exit code
+isn't 0. A wrong list can still happen to end on a whole round, so silence doesn't show that it's
+right.
+
 | Option of `run` | |
 |-|-|
 | `--results FILE` | One signed decimal number for each `measure` or `acquire`, between blanks, with `#` comments. `-` reads standard input, so `yes 1` can feed any number of repetitions |

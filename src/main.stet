@@ -11,7 +11,7 @@ import ./instructions { Instruction }
 import ./processor { Processor }
 import ./receiver { Bin, BinNumber, Receiver }
 import ./report
-import ./script { BadResult, Script, TooLongToRepeat, max_kept }
+import ./script { BadResult, Script, TooLongToRepeat, UnfinishedRound, max_kept }
 import ./summary { Summary }
 
 // Emulates a laboratory pulse sequencer.
@@ -177,6 +177,14 @@ fn run(file: cli.File, options: RunOptions) {
 
   // Failing inside `with_stdout` would hide its own failure to write the last of the output.
   if stopped is some(failure) { fail failure }
+  if results is some(script) and script.unfinished_round() is some(round) { warn_of(round) }
+}
+
+// A list that has lost or gained a number drifts across the bins, and seldom ends on a whole round.
+fn warn_of(round: UnfinishedRound) {
+  Log.line(
+    "pulseq: warning: the last round of results used only {round.used} of {round.size} numbers"
+  )
 }
 
 fn perform(command: Command) {

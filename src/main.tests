@@ -457,10 +457,14 @@ test "a sum that's too wide for a register stops the run that reads it" with sce
   })
 }
 
+fn round_warning(used: Int, size: Int) -> Text {
+  "pulseq: warning: the last round of results used only {used} of {size} numbers\n"
+}
+
 const five_echoes = "wait 20; set r1, 5; again: measure r2, 4; wait 10; pulse r2, 3; wait 5;"
   + "sub r1, r1, 1; bne r1, r0, again; halt"
 
-test "the results start again, which takes no ticks and prints nothing" with scenarios {
+test "the results start again, which takes no ticks and adds nothing to the output" with scenarios {
   output = """
     20 measure length=4 phase=0x00000000 margin=17 instruction=2
     34 pulse amplitude=5 length=3 phase=0x00000000 margin=9 instruction=4
@@ -480,9 +484,9 @@ test "the results start again, which takes no ticks and prints nothing" with sce
     write_program(five_echoes)
     write_file("results", "5 -7 12")
     expect run_command("run program --results results --repeat-results")
-      == CommandResult { stdout: "{output}\n" }
+      == CommandResult { stdout: "{output}\n", stderr: round_warning(2, 3) }
     expect run_command("run program --results - --repeat-results", input: "5 -7 12")
-      == CommandResult { stdout: "{output}\n" }
+      == CommandResult { stdout: "{output}\n", stderr: round_warning(2, 3) }
 
     // Without the option, they still run out.
     expect run_command("run program --results results --summary") == CommandResult {
@@ -526,6 +530,7 @@ test "the results can start again in the middle of a shot" with scenarios {
         stdout: "bin 0 sum=2212 count=7\nbin 1 sum=1222 count=7\n"
           + "played: 0 pulses, 21 measurements\n"
           + "smallest margin: 26 ticks (instruction 3, due at tick 30)\n",
+        stderr: round_warning(1, 4),
       }
   })
 }
@@ -547,6 +552,7 @@ test "standard input repeats until a sum is large enough" with scenarios {
         stdout: "{output}160 pulse amplitude=108 length=5 phase=0x00000000 margin=7 instruction=6\n"
           + "bin 0 sum=108 count=7\nplayed: 1 pulse, 7 measurements\n"
           + "smallest margin: 5 ticks (instruction 2, due at tick 40)\n",
+        stderr: round_warning(1, 2),
       }
   })
 }
@@ -608,10 +614,6 @@ test "a second --results or --max-steps is refused" with scenarios {
     expect run_command("run program --max-steps 3 --max-steps 3")
       == refusal("--max-steps was given twice (see --help)")
   })
-}
-
-fn round_warning(used: Int, size: Int) -> Text {
-  "pulseq: warning: the last round of results used only {used} of {size} numbers\n"
 }
 
 test "a list that has lost a number gets a warning" with scenarios {

@@ -94,6 +94,8 @@ pub type Script {
   scanner: Scanner,
   repeat: Repeat,
   kept: List<i32>,
+  given_count: Int = 0,
+  round_size: Int? = none,  // It's known once the input has run out for the first time.
 
   // Every number that `next` has returned.
   given: ProofOnly<List<i32>> = proof_only([]),
@@ -153,6 +155,7 @@ pub fn Script.next(edit self) -> i32? {
 
   var next: i32? = none
   if @repeat is not :replay(_) { next = @read_number() }
+  if next is none and @round_size is none { @round_size = @given_count }
   match @repeat {
     :stop | :replay(_) => {}
     :keep(limit) => match next {
@@ -172,8 +175,22 @@ pub fn Script.next(edit self) -> i32? {
     @repeat = :replay(if at < @kept.size - 1 { at + 1 } else { 0 })
   }
 
-  if next is some(number) { @given = proof_only(@given + [number]) }
+  if next is some(number) {
+    @given_count += 1
+    @given = proof_only(@given + [number])
+  }
+
   next
+}
+
+// A round that has used only some of the list's `size` numbers.
+pub data UnfinishedRound { used: Int, size: Int }
+
+// Returns the latest round, if the script has started again and is partway through it.
+pub fn Script.unfinished_round(self) -> UnfinishedRound? {
+  size = try @round_size
+  if size == 0 or @given_count % size == 0 { return none }
+  UnfinishedRound { used: @given_count % size, size }
 }
 
 // Returns the input's next number, or none at its end.

@@ -141,3 +141,13 @@ test "any script goes round and round, unless it has a mistake" (pieces: List<Pi
   limit = each(0, max(numbers.size - 1, 0), numbers.size, max_kept)
   expect repeated(bytes, max(3 * numbers.size, 1), limit) == (expected, bad_line)
 }
+
+test "a round is unfinished in the same way, whether the list is kept or read again" {
+  io.save("results", "1 2 3{each("", "\n", " # 4")}")
+  var script = Script(io.reader("results"), repeats: true, limit: each(0..=4))
+  expected: List<Int?> = [none, none, none, 1, 2, none, 1, 2, none, 1]
+  for used in expected {
+    _ = script.next()
+    expect script.unfinished_round() == used.map(count => UnfinishedRound { used: count, size: 3 })
+  }
+}
