@@ -74,6 +74,32 @@ test "a negative number that doesn't fit is refused, unless it's an angle" with 
   })
 }
 
+test "a hexadecimal number may have a plus sign, and a decimal angle any 32 bits" with scenarios {
+  with_tool(() => {
+    write_file("source", "rotate +0x40000000\nwait +0x10\nfreq -4294967295\nphase r1-3221225472\n")
+    expect run_command("assemble source") == CommandResult {
+      stdout: "%\0\0\0\0\0\0@" + " \0\0\0\u{10}\0\0\0" + "#\0\0\0\u{1}\0\0\0" + "$\0\0\u{1}\0\0\0@",
+    }
+
+    write_file("source", "phase 2147483648\nfreq r2+4294967295\nrotate 4294967296\n")
+    expect run_command("assemble source")
+      == refusal("source: line 3: expected an angle from -4294967295 to 4294967295")
+  })
+}
+
+test "a number that's refused gets its range, or the forms that work" with scenarios {
+  with_tool(() => {
+    write_file("source", "wait 2147483648\n")
+    expect run_command("assemble source")
+      == refusal("source: line 1: expected a number from -2147483648 to 2147483647")
+
+    write_file("source", "wait {each("0X10", "20+r1", "30+r2")}\n")
+    expect run_command("assemble source") == refusal(
+      "source: line 1: expected a number, a register or their sum, as in 20, 0x10, r1 or r1+20"
+    )
+  })
+}
+
 fn write_program(source: Str) {
   write_file("program", instructions.encode(assembly.assemble(source.replace(";", "\n"))))
 }
