@@ -63,32 +63,46 @@ test parse_value {
   "r2 - 5"      => (2, -5)
 }
 
+// Returns the message that a source is refused with.
+fn refusal_of(source: Str) -> Text? { meaning_of(source).1.map(bad => "{bad.mistake.message}") }
+
 // Tries the number as x in every instruction that has one, in each way that it can be written.
 fn expect_exact_or_refused(number: Int) {
-  sign = if number < 0 { "-" } else { "" }
   for start in [
     "set r1,", "add r1, r2,", "sub r1, r2,", "mul r1, r2,", "and r1, r2,", "or r1, r2,",
     "xor r1, r2,", "shl r1, r2,", "shr r1, r2,", "wait", "pulse r1,", "measure r1,",
     "freq", "phase", "rotate", "acquire r1,", "weight", "total r1,",
   ] {
-    lowest_hex = if start is "freq" | "phase" | "rotate" { -0xffffffff } else { -0x80000000 }
-    for (digits, fits) in [
-      ("{number.abs()}", -0x80000000 <= number <= 0x7fffffff),
-      ("0x{number.abs().to_radix(16, 1)}", lowest_hex <= number <= 0xffffffff),
-    ] {
+    for is_hex in [false, true] {
+      (lowest, highest) = match (start is "freq" | "phase" | "rotate", is_hex) {
+        (true, _) => (-0xffffffff, 0xffffffff)
+        (false, true) => (-0x80000000, 0xffffffff)
+        (false, false) => (-0x80000000, 0x7fffffff)
+      }
+
+      plain = written(number, is_hex)
+      (sign, digits) = (if number < 0 { "-" } else { "+" }, plain.trim_prefix("-"))
       for x in [
+        "{plain}",
         "{sign}{digits}",
+        "r3+{plain}",
         "r3+{sign}{digits}",
-        "r3 {if number < 0 { "-" } else { "+" }} {digits}",
+        "r3 {sign} {digits}",
       ] {
-        if fits {
+        if lowest <= number <= highest {
           expect (assemble("{start} {x}")[0].immediate - number) % (1 << 32) == 0
         } else {
-          expect assemble("{start} {x}") fails BadLine { line_number: 1, mistake: :bad_number }
+          range = " from {written(lowest, is_hex)} to {written(highest, is_hex)}"
+          expect refusal_of("{start} {x}") is some(message) and message.ends_with(range)
         }
       }
     }
   }
+}
+
+fn written(number: Int, is_hex: Bool) -> Text {
+  if not is_hex { return "{number}" }
+  "{if number < 0 { "-" } else { "" }}0x{number.abs().hex(1)}"
 }
 
 test "any number keeps its 32 bits, or is refused" (high: i8, low: u32) {
@@ -97,6 +111,20 @@ test "any number keeps its 32 bits, or is refused" (high: i8, low: u32) {
 
 test "so does a number at the edge of a range" {
   expect_exact_or_refused(each(-2..=2) * (1 << 31) + each(-1..=1))
+}
+
+test "a number of any length is only refused for its range" {
+  start = "{each("wait", "phase")} {each("", "+", "-", "r1+", "r1-")}{each("", "0x")}"
+  zeros = "0".repeat(each(12, 16, 19, 40))
+  expect refusal_of("{start}1{zeros}") == refusal_of("{start}10000000000")
+  expect assemble("{start}{zeros}1") == assemble("{start}1")
+}
+
+test "what isn't a number is refused with forms that work" {
+  x = each("0X10", "20+r1", "99999999999+r1", "r1+r2", "R1", "1.5", "+", "+-1", "-+0x1", "0x-1")
+  message = refusal_of("{each("wait", "phase")} {x}") else panic("it was accepted")
+  forms = (message.cut_text("as in ").1 else "").replace(" or ", ", ").split_text(", ").list()
+  expect forms.has("r1+20") and forms.all(form => refusal_of("wait {form}") is none)
 }
 
 // Returns the mistake in a program that has a labeled halt and then this line.
