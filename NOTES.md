@@ -32,6 +32,7 @@
 15. No results file or step limit that I give is passed over for another.
 16. A run that halts warns me exactly when it has started its results again and left the last round
     unfinished, with the right two numbers.
+17. A source that assembled before still gives the same bytes.
 
 ## Other rules
 - An event that reaches the queue on its own tick is on time, with a margin of 0.
@@ -74,9 +75,6 @@
 - If several events share the smallest margin, the first is named.
 - A program's bytes are all checked before it runs, even those that it would never reach.
 - `--max-steps` counts the `halt` as a step.
-- In assembly, a decimal number has to fit in a signed 32 bits, and a hexadecimal one is from
-  -0x80000000 to 0xffffffff, also after a register. But `freq`, `phase` and `rotate` take angles, so
-  theirs can go down to -0xffffffff, and wrap.
 - Assembly source has to be UTF-8, even in its comments.
 - Source and results may begin with a byte-order mark.
 - Their lines end at LF, CR LF or a lone CR, and each of those counts as one line in messages.

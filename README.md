@@ -86,7 +86,15 @@ start again. A file of any length can repeat, by name or as `--results - < FILE`
 
 ## The machine
 There are 16 registers of 32 bits, and r0 is always zero. Arithmetic wraps. Below, `x` is a number,
-a register, or their sum, as in `20`, `0x40000000`, `r1` or `r1+20`.
+a register, or their sum, as in `20`, `0x40000000`, `r1` or `r1+20`. A number may begin with `+` or
+`-`, and a hexadecimal one has a lowercase `0x`.
+
+| A number in `x` | In decimal | In hexadecimal |
+|-|-|-|
+| An angle, for `freq`, `phase` or `rotate` | -4294967295 to 4294967295 | -0xffffffff to 0xffffffff |
+| Any other | -2147483648 to 2147483647 | -0x80000000 to 0xffffffff |
+
+Those hold after a register too. An angle wraps round a turn, and has the same bytes in either base.
 
 | Opcode | Instruction | |
 |-|-|-|

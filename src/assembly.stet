@@ -15,7 +15,11 @@ pub table Mistake       | message: Str {
   unknown_mnemonic      | "there's no such instruction"
   operand_count         | "the instruction has the wrong number of operands"
   bad_register          | "expected a register from r0 to r15"
-  bad_number            | "expected a number that fits in 32 bits"
+  bad_number            | "expected a number, a register or their sum, as in 20, 0x10, r1 or r1+20"
+  decimal_range         | "expected a number from -2147483648 to 2147483647"
+  hex_range             | "expected a number from -0x80000000 to 0xffffffff"
+  decimal_angle_range   | "expected an angle from -4294967295 to 4294967295"
+  hex_angle_range       | "expected an angle from -0xffffffff to 0xffffffff"
   bad_label             | "a label has letters, digits and underscores, and can't begin with a digit"
   repeated_label        | "the label is already in use"
   bad_target            | "the target isn't the label or address of an instruction"
@@ -126,19 +130,27 @@ fn parse_value(word: Str, is_angle: Bool = false) -> (Register, i32) fails Mista
   (register, parse_number(sign + digits.trim(), is_angle))
 }
 
-// A decimal number is signed. A hexadecimal one is any pattern of 32 bits, such as a phase. After
-// a minus sign it has to fit as a signed number too, unless it's an angle, which wraps round a
-// turn.
-fn parse_number(word: Str, is_angle: Bool) -> i32 fails Mistake {
-  magnitude = word.trim_prefix("-")
-  if magnitude.strip_prefix("0x") is some(digits) {
-    bits = u32.of(digits.parse_digits(16) else fail :bad_number) else fail :bad_number
-    if not word.starts_with("-") { return i32.wrap(bits) }
-    if is_angle { return i32.wrap(-Int(bits)) }
-    return i32.of(-Int(bits)) else fail :bad_number
-  }
+// Returns the lowest and highest numbers that are allowed, and the mistake that names them. A
+// decimal number is signed, and a hexadecimal one may also be any pattern of 32 bits. An angle
+// wraps round a turn, so it can be anything short of a whole turn in either direction.
+table range_of(is_angle: Bool, is_hex: Bool) -> (Int, Int, Mistake) {
+  false | false => (-0x80000000, 0x7fffffff, :decimal_range)
+  false | true  => (-0x80000000, 0xffffffff, :hex_range)
+  true  | false => (-0xffffffff, 0xffffffff, :decimal_angle_range)
+  true  | true  => (-0xffffffff, 0xffffffff, :hex_angle_range)
+}
 
-  i32.of(word.to_int() else fail :bad_number) else fail :bad_number
+fn parse_number(word: Str, is_angle: Bool) -> i32 fails Mistake {
+  unsigned = word.strip_prefix("-") else word.trim_prefix("+")
+  is_hex = unsigned.starts_with("0x")
+  digits = unsigned.trim_prefix("0x")
+
+  // A number that's clamped is far outside every range.
+  magnitude = digits.bytes.parse_size_clamped(if is_hex { 16 } else { 10 }) else fail :bad_number
+  number = if word.starts_with("-") { -magnitude } else { magnitude }
+  (lowest, highest, out_of_range) = range_of(is_angle, is_hex)
+  if not (lowest <= number <= highest) { fail out_of_range }
+  i32.wrap(number)
 }
 
 // Returns source for the program, with each instruction's address in a comment.

@@ -145,8 +145,8 @@ test mistake_in {
   "pulse 1, 20"      => :bad_register
   "set rx, 1"        => :bad_register
   "wait 0x"          => :bad_number
-  "wait 2147483648"  => :bad_number
-  "wait 0x100000000" => :bad_number
+  "wait 2147483648"  => :decimal_range
+  "wait 0x100000000" => :hex_range
   "wait r1+"         => :bad_number
   "wait r1--1"       => :bad_number
   "set r1,"          => :bad_number

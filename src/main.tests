@@ -66,7 +66,7 @@ test "a negative number that doesn't fit is refused, unless it's an angle" with 
   with_tool(() => {
     write_file("source", "set r1, -0x80000000\nwait {each("", "r1")}-0xffffffff\nhalt\n")
     expect run_command("assemble source")
-      == refusal("source: line 2: expected a number that fits in 32 bits")
+      == refusal("source: line 2: expected a number from -0x80000000 to 0xffffffff")
 
     write_file("source", "rotate -0xc0000000\nfreq -0xffffffff\nphase r1-0xc0000000\n")
     expect run_command("assemble source")
