@@ -250,7 +250,8 @@ fn main() -> u8 {
       Failure(failure) => failure
       BadResult(bad) => {
         bad_input(
-          "--results: line {bad.line_number}: expected a decimal number that fits in 32 bits"
+          "--results: line {bad.line_number}: expected a decimal number that fits in 32 bits, "
+            + "from -2147483648 to 2147483647"
         )
       }
       TooLongToRepeat(_) => {

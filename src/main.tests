@@ -224,11 +224,14 @@ test "a --max-steps that's enough lets the program halt" with scenarios {
   })
 }
 
+const expected_result =
+  "expected a decimal number that fits in 32 bits, from -2147483648 to 2147483647"
+
 test "a bad script is refused" with scenarios {
   with_tool(() => {
     write_program("wait 9; measure r1, 5; halt")
-    expect run_command("run program --results -", input: "\nyes\n")
-      == refusal("--results: line 2: expected a decimal number that fits in 32 bits")
+    expect run_command("run program --results -", input: "\n{each("yes", "2147483648")}\n")
+      == refusal("--results: line 2: {expected_result}")
     expect run_command("run program --results missing")
       == refusal("missing: no such file or folder")
   })
@@ -247,10 +250,8 @@ test "results are read in order, and only as far as they're needed" with scenari
     }
 
     // What played before a mistake is printed, but there's no summary.
-    expect run_command("run program --results -", input: "1 junk") == CommandResult {
-      ..refusal("--results: line 1: expected a decimal number that fits in 32 bits"),
-      stdout: first,
-    }
+    expect run_command("run program --results -", input: "1 junk")
+      == CommandResult { ..refusal("--results: line 1: {expected_result}"), stdout: first }
   })
 }
 
@@ -267,7 +268,7 @@ test "a lone CR ends a line of results" with scenarios {
     }
 
     expect run_command("run program --results -", input: "# echo\r1\r\n\rx\r").stderr
-      == "pulseq: --results: line 4: expected a decimal number that fits in 32 bits\n"
+      == "pulseq: --results: line 4: {expected_result}\n"
   })
 }
 
@@ -295,7 +296,7 @@ test "each bin that was used is printed before the summary, lowest first" with s
 
     // After a mistake in the results, there are no sums either.
     expect run_command("run program --results - --summary", input: "-12480 7 x")
-      == refusal("--results: line 1: expected a decimal number that fits in 32 bits")
+      == refusal("--results: line 1: {expected_result}")
   })
 }
 
@@ -604,8 +605,7 @@ test "a mistake in a list that repeats is only reported if the run reaches it" w
   with_tool(() => {
     write_program(five_echoes)
     write_file("results", "5\n-7\n1x\n")
-    expect run_command(command)
-      == refusal("--results: line 3: expected a decimal number that fits in 32 bits")
+    expect run_command(command) == refusal("--results: line 3: {expected_result}")
 
     write_file("results", "1 2 3 4 5 1x")
     expect run_command(command).exit_code == 0
