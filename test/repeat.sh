@@ -80,6 +80,20 @@ for name in - /dev/stdin; do
     || { echo "$name: exit code $code: $(cat err)"; exit 1; }
 done
 
+# A file on standard input isn't called a pipe, if it's open for writing or has been read from.
+expect_refusal() {
+  code=0
+  "$PROGRAM" run program --results "$1" --repeat-results --summary > out 2> err || code=$?
+  expected="2: pulseq: --results: number 131073: this input can only be read once, so it can repeat"
+  expected="$expected at most 131,072 numbers; give --results a regular file's name"
+  [ "$code: $(cat err)" = "$expected" ] && [ ! -s out ] \
+    || { echo "$1: exit code $code: $(cat err)"; exit 1; }
+}
+
+expect_refusal - <> results
+{ echo volts; cat results; } > headed
+{ read -r header; expect_refusal -; } < headed
+
 # But it can be used to its last number.
 prepare 400000
 cat results | expect_output -
