@@ -55,14 +55,13 @@ prepare() {
   }' > expected
 }
 
-# A list that's kept repeats wherever it comes from.
+# A list that's kept repeats from a file.
 for size in 127 100000 $kept; do
   prepare $size
   expect_output results
-  cat results | expect_output -
 done
 
-# A longer one repeats from a file, even if that's standard input. These end on a whole round, just
+# So does a longer one, even if that's standard input. These end on a whole round, just
 # before or after one, in the first round, and partway through the fourth.
 for size in 200000 200001 399999 400001 $((kept + 1)); do
   prepare $size
@@ -70,17 +69,7 @@ for size in 200000 200001 399999 400001 $((kept + 1)); do
   expect_output - < results
 done
 
-# From a pipe it's refused, whatever the pipe is called.
-refusal='--results: number 131073: a pipe can repeat at most 131,072 numbers, so put them in a file'
-for name in - /dev/stdin; do
-  code=0
-  cat results | "$PROGRAM" run program --results $name --repeat-results --summary > out 2> err \
-    || code=$?
-  [ "$code: $(cat err)" = "2: pulseq: $refusal" ] && [ ! -s out ] \
-    || { echo "$name: exit code $code: $(cat err)"; exit 1; }
-done
-
-# A file on standard input isn't called a pipe, if it's open for writing or has been read from.
+# Any other input is refused, in words that are true of them all. What they advise is the run above.
 expect_refusal() {
   code=0
   "$PROGRAM" run program --results "$1" --repeat-results --summary > out 2> err || code=$?
@@ -90,10 +79,26 @@ expect_refusal() {
     || { echo "$1: exit code $code: $(cat err)"; exit 1; }
 }
 
-expect_refusal - <> results
-{ echo volts; cat results; } > headed
-{ read -r header; expect_refusal -; } < headed
+# Calls $1 with each kind of input that can only be read once.
+with_each_stream() {
+  cat results | "$1" -
+  cat results | "$1" /dev/stdin
+  "$1" - <> results
 
-# But it can be used to its last number.
-prepare 400000
-cat results | expect_output -
+  { echo volts; cat results; } > headed
+  { read -r header; "$1" -; } < headed
+
+  rm -f fifo
+  mkfifo fifo
+  cat results > fifo &
+  "$1" fifo
+  wait
+}
+
+with_each_stream expect_refusal
+
+# But each of them repeats a list that's kept, and can use a longer one to its last number.
+for size in 127 $kept 400000; do
+  prepare $size
+  with_each_stream expect_output
+done
