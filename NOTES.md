@@ -1,10 +1,7 @@
 # Notes
 
 ## Open questions
-- Should `--repeat-results` be able to repeat a piped list of more than 131,072 numbers? A pipe can
-  only be read once, and keeping all of it would break rules 6 and 7, so for now that's refused when
-  the list runs out. A file of any length repeats. Copying the pipe to a temporary file would lift
-  the limit, but the program would have to write files, and an endless pipe would fill the disk.
+None.
 
 ## Rules that must always hold
 1. A pulse plays on exactly the tick that I asked for, or the run stops and names the late
@@ -60,8 +57,9 @@
   round reads as the first did, so the list's last number or comment never runs into its first.
 - The warning about an unfinished round comes after the output. If it can't be written, the exit
   code is still 0.
-- A piped list that's too long to repeat is used to its end. It's only refused if a measurement then
-  needs another result, and that ends the run as a mistake in the results does.
+- A list that's too long to repeat from its input is used to its end, and isn't copied to a
+  temporary file. It's only refused if a measurement then needs another result, and that ends the
+  run as a mistake in the results does.
 - `--repeat-results` without `--results` is a bad command line, even if nothing is measured.
 - `--summary` and `--repeat-results` may be given twice, since nothing is passed over.
 - A results file mustn't be changed during a run, and the program needn't detect that.

@@ -80,9 +80,13 @@ file or output that couldn't be written, and 3 if the run stopped for another re
 A program holds at most 65,536 instructions, which is 524,288 bytes, and a source at most 8,388,608
 bytes. A longer file is refused before any other mistake in it, even if it's endless. The message
 names instruction 65536, or the line of the first byte too many. `assemble` also refuses a 65,537th
-instruction, and names its line. Results have no limit, but a pipe can only repeat if it has at most
-131,072 numbers, since they have to be kept in memory. A longer one is refused when it would have to
-start again. A file of any length can repeat, by name or as `--results - < FILE`.
+instruction, and names its line.
+
+Results have no limit, and up to 131,072 numbers can repeat from any input, since they're kept in
+memory. A longer list has to be read again, which always works if `--results` names a regular file.
+With `--results -`, it works exactly when standard input is a regular file, is open only for reading
+and is still at its first byte, as with `< FILE`. So it doesn't for a pipe, a terminal, `<> FILE` or
+a file whose header a script has read. There, a longer list is refused when it has to start again.
 
 ## The machine
 There are 16 registers of 32 bits, and r0 is always zero. Arithmetic wraps. Below, `x` is a number,
@@ -197,7 +201,7 @@ That covers the receiver's bins.
   takes the next one.
 - That the results come from the file that `--results` names, and that `--repeat-results` turns
   repeating on. Also that a list of up to 131,072 numbers repeats from memory, and that a longer
-  file repeats and a longer pipe is refused (test/repeat.sh).
+  one is read again, or refused if its input can only be read once (test/repeat.sh).
 - Which opcode stands for which instruction, which flaw a refusal gives, and `assemble` and `list`.
   That includes the ranges of numbers, and that line endings don't change what a source means.
 - That a source of more than 8,388,608 bytes is refused and not cut short, that a huge file isn't

@@ -256,8 +256,8 @@ fn main() -> u8 {
       }
       TooLongToRepeat(_) => {
         bad_input(
-          "--results: number {max_kept + 1}: a pipe can repeat at most "
-            + "{max_kept.with_commas()} numbers, so put them in a file"
+          "--results: number {max_kept + 1}: this input can only be read once, so it can repeat "
+            + "at most {max_kept.with_commas()} numbers; give --results a regular file's name"
         )
       }
       io.Error(error) => bad_input(error.unquoted())

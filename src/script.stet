@@ -76,10 +76,11 @@ fn Scanner.finish(edit self) -> i32? fails BadResult {
 fn Scanner.bad_result(self) -> BadResult { BadResult { line_number: @line_number } }
 
 // To start again, a script keeps its numbers, up to this many. That's half a megabyte, and any more
-// would let memory grow with the run. A longer file is read again, but a pipe can't be.
+// would let memory grow with the run. A longer list is read again, if its input can go back.
 pub const max_kept = 131_072
 
-// A pipe had to start again, but had more numbers than were kept.
+// An input that can only be read once had to start again, but had more numbers than were kept. It
+// may be a pipe, or even a file on standard input that's open for writing or was partly read.
 pub data TooLongToRepeat {}
 
 // What a script does when it runs out.

@@ -61,8 +61,8 @@ for size in 127 100000 $kept; do
   expect_output results
 done
 
-# So does a longer one, even if that's standard input. These end on a whole round, just
-# before or after one, in the first round, and partway through the fourth.
+# So does a longer one, even if that's standard input. These end on a whole round, just before or
+# after one, in the first round, and partway through the fourth.
 for size in 200000 200001 399999 400001 $((kept + 1)); do
   prepare $size
   expect_output results
