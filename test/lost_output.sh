@@ -33,6 +33,16 @@ expect_run_reports_loss 0 'wait 2; pulse r0, 1; halt'
 expect_loss_reported 0 assemble source
 expect_loss_reported 0 list program
 
+for help in --help -h help 'help help' 'run program --summary --help'; do
+  expect_loss_reported 0 $help
+done
+
+for command in run assemble list; do
+  expect_loss_reported 0 $command --help
+  expect_loss_reported 0 $command -h
+  expect_loss_reported 0 help $command
+done
+
 expect_run_reports_loss 1 'wait 2; pulse r0, 1; jump 1'
 expect_run_reports_loss 3 'wait 2; pulse r0, 1; jump 2'
 expect_run_reports_loss 3 'wait 2; pulse r0, 1; wait -1'
