@@ -203,7 +203,10 @@ spec fn ends_with_summary() -> Bool {
 
 fn main() -> u8 {
   // Output that couldn't be written is never passed off as a run that halted, was late or stopped.
+  // That covers all output, since there's no other way to print.
   claim if io.with_stdout failed _ { result == bad_input_code }
+  claim never uses Stdout except [io.with_stdout, Console]
+  claim Console.print never called and Console.line never called
 
   // What's run is the whole of the program that the command line names, with its options.
   claim before run(file, options) {
