@@ -182,9 +182,9 @@ was late or stopped says so, with the right instruction and exit code.
   whole and valid, and each is read from its own eight bytes. The check of those bytes passes every
   such program. Otherwise it picks out the first instruction too many, or else the one that's cut
   short, or else the first that's invalid. `assemble` never makes more than 65,536 instructions.
-- **Lost output.** If the system says that the output of `run`, `assemble` or `list` couldn't be
-  written, the exit code is 2, even for a run that was late or had stopped. A closed pipe, as with
-  `| head`, is the exception, and ends the command with 141.
+- **Lost output.** If the system says that the help or the output of `run`, `assemble` or `list`
+  couldn't be written, the exit code is 2, even for a run that was late or had stopped. A closed
+  pipe, as with `| head`, is the exception, and ends the command with 141.
 - **No bad index or overflow.** The program's own code can't index out of range or overflow, apart
   from 64-bit counts of steps, events and lines, which are checked as it runs.
 

@@ -187,7 +187,13 @@ fn warn_of(round: UnfinishedRound) {
   )
 }
 
-fn perform(command: Command) {
+fn perform_command_line() {
+  // If `cli` printed the help itself, the exit code for losing it would be 101.
+  command = cli.read<Command>("pulseq", reject_repeats: true, prints_help: false) catch e {
+    if e.reason is not :help { fail e }
+    return io.with_stdout(add => for line in e.help { add("{line}\n") })
+  }
+
   match command {
     :run(program, options) => run(program, options)
     :assemble(source) => assemble(source)
@@ -247,9 +253,9 @@ fn main() -> u8 {
 
   claim result == bad_input_code or not (experiment.run returned _) or ends_with_summary()
 
-  command = cli.read<Command>("pulseq", reject_repeats: true) catch e { return cli.report(e) }
-  perform(command) catch e {
+  perform_command_line() catch e {
     failure = match e {
+      cli.Error(error) => return cli.report(error)
       Failure(failure) => failure
       BadResult(bad) => {
         bad_input(

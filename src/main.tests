@@ -280,6 +280,15 @@ test "a bad command line isn't taken for a late or a stopped run" with scenarios
   })
 }
 
+test "help goes to standard output, and is for the command that was named" with scenarios {
+  with_tool(() => {
+    expect run_command(each("list --help", "list -h", "help list")) == CommandResult {
+      stdout: "usage: pulseq list PROGRAM\n"
+        + "print a program's bytes as text, with their addresses\n  -h, --help\n",
+    }
+  })
+}
+
 test "each bin that was used is printed before the summary, lowest first" with scenarios {
   with_tool(() => {
     write_program("wait 20; set r1, 1000; acquire r1, 4; acquire r0, 2; acquire r0, 1; halt")
