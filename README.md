@@ -161,6 +161,11 @@ was late or stopped says so, with the right instruction and exit code.
   list that repeats from memory gives its numbers in the order that they were read, and never runs
   out unless it's empty. Reading them, giving each measurement the next one, and repeating a file of
   more than 131,072 numbers are only tested.
+- **An unfinished round.** A round is the numbers that were given before the input first ended,
+  however many. The warning is printed exactly when more than that have been given, and they aren't
+  a whole number of rounds. That's checked for every run that halts, and for no exit code but 0. The
+  two numbers that are worked out are what's left over and the round's size. That it's the run's own
+  list which is checked, and the warning's text, are only tested.
 - **Phase.** It starts at 0, advances by the frequency on each tick, and otherwise changes only as
   `phase` and `rotate` ask. A stall can make an event late, but can't change its tick or its phase.
 - **The queue.** No more than eight events are ever waiting, and an instruction that needs a slot

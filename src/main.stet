@@ -11,7 +11,7 @@ import ./instructions { Instruction }
 import ./processor { Processor }
 import ./receiver { Bin, BinNumber, Receiver }
 import ./report
-import ./script { BadResult, Script, TooLongToRepeat, UnfinishedRound, max_kept }
+import ./script { BadResult, Script, TooLongToRepeat, max_kept }
 import ./summary { Summary }
 
 // Emulates a laboratory pulse sequencer.
@@ -148,6 +148,9 @@ fn run(file: cli.File, options: RunOptions) {
   claim before Stdout.write(_) { print_ending never returned _ }
   claim if succeeds { print_ending.calls.size == 1 }
 
+  // A run that halts has its last round of results checked.
+  claim if succeeds { warn_if_unfinished.calls.size == 1 }
+
   program = read_program(file)
   var results: Script? = none
   if options.results is some(named) {
@@ -177,14 +180,19 @@ fn run(file: cli.File, options: RunOptions) {
 
   // Failing inside `with_stdout` would hide its own failure to write the last of the output.
   if stopped is some(failure) { fail failure }
-  if results is some(script) and script.unfinished_round() is some(round) { warn_of(round) }
+  warn_if_unfinished(results)
 }
 
 // A list that has lost or gained a number drifts across the bins, and seldom ends on a whole round.
-fn warn_of(round: UnfinishedRound) {
-  Log.line(
-    "pulseq: warning: the last round of results used only {round.used} of {round.size} numbers"
-  )
+fn warn_if_unfinished(results: Script?) {
+  claim Log.line.calls.size
+    == if results is some(script) and script.unfinished_round() is not none { 1 } else { 0 }
+
+  if results is some(script) and script.unfinished_round() is some(round) {
+    Log.line(
+      "pulseq: warning: the last round of results used only {round.used} of {round.size} numbers"
+    )
+  }
 }
 
 fn perform_command_line() {
@@ -252,6 +260,9 @@ fn main() -> u8 {
   }
 
   claim result == bad_input_code or not (experiment.run returned _) or ends_with_summary()
+
+  // Nothing that exits with another code has a warning.
+  claim result == 0 or warn_if_unfinished never called
 
   perform_command_line() catch e {
     failure = match e {

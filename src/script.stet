@@ -108,7 +108,14 @@ pub type Script {
       and every i in 0..@given.size { @given[i] == @kept[i % @kept.size] }
   }
 
+  // Every number is counted, and a round of a list that's kept is all of that list.
+  claim @given_count == @given.size
+  claim if @round_size is some(size) { 0 <= size <= @given.size }
+  claim if @repeat is :keep(_) { @round_size is none }
+  claim if @repeat is :replay(_) { @round_size == @kept.size }
+
 pub fn Script.new(take reader: io.Reader, repeats: Bool = false, limit: Size = max_kept) -> Script {
+  claim result.round_size is none
   claim result.given.size == 0 and result.repeat == if repeats { :keep(limit) } else { :stop }
 
   var kept = List<i32>()
@@ -150,6 +157,13 @@ pub fn Script.next(edit self) -> i32? {
     :reread => @repeat is :reread
   }
 
+  // A round is the numbers that were given before the input first ended, whether or not they're
+  // kept.
+  claim if succeeds {
+    is_first_end = old @round_size is none and Script.read_number returned none
+    @round_size == if is_first_end { old @given.size } else { old @round_size }
+  }
+
   // Only one that was too long to keep is read again or refused, and only at its end.
   claim before io.Reader.seek(_, _) { old @repeat is :reread and Script.read_number returned none }
   claim if fails TooLongToRepeat(_) { old @repeat is :reread and Script.read_number returned none }
@@ -189,6 +203,16 @@ pub data UnfinishedRound { used: Int, size: Int }
 
 // Returns the latest round, if the script has started again and is partway through it.
 pub fn Script.unfinished_round(self) -> UnfinishedRound? {
+  claim (result is not none)
+    == (@round_size is some(size) and 0 < size < @given.size and @given.size % size != 0)
+
+  // What's been given is some whole rounds, and then `used` numbers.
+  claim if result is some(round) {
+    round.size == @round_size
+      and 0 < round.used < round.size
+      and (@given.size - round.used) % round.size == 0
+  }
+
   size = try @round_size
   if size == 0 or @given_count % size == 0 { return none }
   UnfinishedRound { used: @given_count % size, size }
