@@ -73,9 +73,13 @@ file or output that couldn't be written, and 3 if the run stopped for another re
 
 - In a source or in results, a line ends at LF, CR LF or a lone CR.
 - Results that are left over aren't checked or reported, so the wrong file can run to a halt.
+- Results needn't end with a line ending, so a file that's cut inside its last number looks whole.
 - Don't change a results file during a run. The run may read some of each version, with no warning.
 - Output to a file or a pipe is buffered, so Ctrl-C can lose the end of the schedule, or all of a
   short one. `--max-steps` keeps it.
+- `shr` shifts in zeros, so it doesn't halve a negative sum.
+- `list` prints targets as addresses, so adding a line to a listing moves its targets to other
+  instructions.
 
 A program holds at most 65,536 instructions, which is 524,288 bytes, and a source at most 8,388,608
 bytes. A longer file is refused before any other mistake in it, even if it's endless. The message
@@ -163,9 +167,9 @@ was late or stopped says so, with the right instruction and exit code.
   more than 131,072 numbers are only tested.
 - **An unfinished round.** A round is the numbers that were given before the input first ended,
   however many. The warning is printed exactly when more than that have been given, and they aren't
-  a whole number of rounds. That's checked for every run that halts, and for no exit code but 0. The
-  two numbers that are worked out are what's left over and the round's size. That it's the run's own
-  list which is checked, and the warning's text, are only tested.
+  a whole number of rounds. That goes for every run that halts, unless its exit code isn't 0, and
+  then there's no warning. The two numbers that are worked out are what's left over and the round's
+  size. That those come from the run's own list, and the warning's text, are only tested.
 - **Phase.** It starts at 0, advances by the frequency on each tick, and otherwise changes only as
   `phase` and `rotate` ask. A stall can make an event late, but can't change its tick or its phase.
 - **The queue.** No more than eight events are ever waiting, and an instruction that needs a slot
@@ -191,7 +195,7 @@ was late or stopped says so, with the right instruction and exit code.
   couldn't be written, the exit code is 2, even for a run that was late or had stopped. A closed
   pipe, as with `| head`, is the exception, and ends the command with 141.
 - **No bad index or overflow.** The program's own code can't index out of range or overflow, apart
-  from 64-bit counts of steps, events and lines, which are checked as it runs.
+  from 64-bit counts of steps, events, results and lines, which are checked as it runs.
 
 The compiler also checks that a run allocates no memory, apart from reading results and printing.
 That covers the receiver's bins.
@@ -207,8 +211,10 @@ That covers the receiver's bins.
 - That the results come from the file that `--results` names, and that `--repeat-results` turns
   repeating on. Also that a list of up to 131,072 numbers repeats from memory, and that a longer
   one is read again, or refused if its input can only be read once (test/repeat.sh).
+- That a second `--results` or `--max-steps` is refused.
 - Which opcode stands for which instruction, which flaw a refusal gives, and `assemble` and `list`.
-  That includes the ranges of numbers, and that line endings don't change what a source means.
+  That includes the ranges of numbers and the messages that give them, and that line endings don't
+  change what a source means.
 - That a source of more than 8,388,608 bytes is refused and not cut short, that a huge file isn't
   read to its end, and that a program or a source exactly at a limit is accepted (test/limits.sh).
 - Fixed memory for the whole command. test/memory.sh expects three million repetitions to take
