@@ -62,17 +62,21 @@ right.
 | Option of `run` | |
 |-|-|
 | `--results FILE` | One signed decimal number for each `measure` or `acquire`, between blanks, with `#` comments. `-` reads standard input, so `yes 1` can feed any number of repetitions |
-| `--repeat-results` | Starts the results again from their first number whenever they run out. It needs `--results` |
+| `--repeat-results` | Starts the results again from their first number whenever they run out |
 | `--summary` | Leaves out the schedule, but keeps the sums |
 | `--max-steps N` | Stops after N instructions. Without it, an endless loop runs for ever |
 
-Giving `--results` or `--max-steps` twice is a bad command line, even with the same value.
+Giving `--results` or `--max-steps` twice is a bad command line, even with the same value, but the
+other two options may be given twice. `--repeat-results` without `--results` is a bad command line
+too, even if nothing is measured.
 
 It exits with 0 if the program halted, 1 if an instruction was late, 2 for a bad command line, a bad
 file or output that couldn't be written, and 3 if the run stopped for another reason.
 
-- In a source or in results, a line ends at LF, CR LF or a lone CR.
-- Results that are left over aren't checked or reported, so the wrong file can run to a halt.
+- In a source or in results, a line ends at LF, CR LF or a lone CR. Each counts as one line in
+  messages.
+- Results are read as they're needed. Any that are left over aren't checked or reported, so the
+  wrong file can run to a halt.
 - Results needn't end with a line ending, so a file that's cut inside its last number looks whole.
 - Don't change a results file during a run. The run may read some of each version, with no warning.
 - Output to a file or a pipe is buffered, so Ctrl-C can lose the end of the schedule, or all of a
