@@ -109,7 +109,7 @@ test "any number keeps its 32 bits, or is refused" (high: i8, low: u32) {
   expect_exact_or_refused(Int(high % 3) * (1 << 32) + low)
 }
 
-test "so does a number at the edge of a range" {
+test "a number at the edge of a range keeps its 32 bits, or is refused" {
   expect_exact_or_refused(each(-2..=2) * (1 << 31) + each(-1..=1))
 }
 

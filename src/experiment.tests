@@ -1,11 +1,11 @@
-import ./assembly
+import ./helpers { assembled }
 import ./summary { Margin }
 
 // Returns the outcome, and the tick of each event.
 fn run_source(source: Str, results: [i32] = [], max_steps: Size? = none) -> (Outcome, List<Int>) {
   var used = 0, ticks = List<Int>()
   outcome = run(
-    assembly.assemble(source.replace(";", "\n")),
+    assembled(source),
     max_steps,
     () => {
       used += 1

@@ -1,4 +1,8 @@
+import ./assembly
 import ./instructions { Instruction }
+
+// Assembles source whose lines may end at semicolons, so that a short program fits on one line.
+pub fn assembled(source: Str) -> List<Instruction> { assembly.assemble(source.replace(";", "\n")) }
 
 // Makes a valid program from generated instructions.
 pub fn well_formed(drawn: [Instruction]) -> List<Instruction> {

@@ -1,5 +1,6 @@
 // These tests run the real main on a simulated machine.
 import server/scenarios { CommandResult, read_file, run_command, write_file }
+import ./helpers { assembled }
 
 fn with_tool(scene: fn()) { scenarios.run(main, autostart: false, scene) }
 
@@ -101,7 +102,7 @@ test "a number that's refused gets its range, or the forms that work" with scena
 }
 
 fn write_program(source: Str) {
-  write_file("program", instructions.encode(assembly.assemble(source.replace(";", "\n"))))
+  write_file("program", instructions.encode(assembled(source)))
 }
 
 test "the schedule has every kind of event, and then the summary" with scenarios {
@@ -224,14 +225,18 @@ test "a --max-steps that's enough lets the program halt" with scenarios {
   })
 }
 
-const expected_result =
-  "expected a decimal number that fits in 32 bits, from -2147483648 to 2147483647"
+fn bad_result_refusal(line_number: Int) -> CommandResult {
+  refusal(
+    "--results: line {line_number}: expected a decimal number that fits in 32 bits, "
+      + "from -2147483648 to 2147483647"
+  )
+}
 
 test "a bad script is refused" with scenarios {
   with_tool(() => {
     write_program("wait 9; measure r1, 5; halt")
     expect run_command("run program --results -", input: "\n{each("yes", "2147483648")}\n")
-      == refusal("--results: line 2: {expected_result}")
+      == bad_result_refusal(2)
     expect run_command("run program --results missing")
       == refusal("missing: no such file or folder")
   })
@@ -251,7 +256,7 @@ test "results are read in order, and only as far as they're needed" with scenari
 
     // What played before a mistake is printed, but there's no summary.
     expect run_command("run program --results -", input: "1 junk")
-      == CommandResult { ..refusal("--results: line 1: {expected_result}"), stdout: first }
+      == CommandResult { ..bad_result_refusal(1), stdout: first }
   })
 }
 
@@ -268,7 +273,7 @@ test "a lone CR ends a line of results" with scenarios {
     }
 
     expect run_command("run program --results -", input: "# echo\r1\r\n\rx\r").stderr
-      == "pulseq: --results: line 4: {expected_result}\n"
+      == bad_result_refusal(4).stderr
   })
 }
 
@@ -305,7 +310,7 @@ test "each bin that was used is printed before the summary, lowest first" with s
 
     // After a mistake in the results, there are no sums either.
     expect run_command("run program --results - --summary", input: "-12480 7 x")
-      == refusal("--results: line 1: {expected_result}")
+      == bad_result_refusal(1)
   })
 }
 
@@ -614,7 +619,7 @@ test "a mistake in a list that repeats is only reported if the run reaches it" w
   with_tool(() => {
     write_program(five_echoes)
     write_file("results", "5\n-7\n1x\n")
-    expect run_command(command) == refusal("--results: line 3: {expected_result}")
+    expect run_command(command) == bad_result_refusal(3)
 
     write_file("results", "1 2 3 4 5 1x")
     expect run_command(command).exit_code == 0
@@ -742,6 +747,12 @@ test "every results file and step limit is used, or nothing runs" (given: Argume
 
 const examples = embed "../examples/"
 
+// Puts the files of examples/ on the machine, and returns the source of the one that's named.
+fn load_example(name: Str) -> Text {
+  for (file, bytes) in examples { write_file(file, bytes) }
+  read_file("{name}.seq") else panic("no such example")
+}
+
 test "the examples end as README.md says" with scenarios {
   (name, exit_code, margin) = each(
     ("echo", 0, "44 ticks (instruction 5, due at tick 50)"),
@@ -750,8 +761,7 @@ test "the examples end as README.md says" with scenarios {
   )
 
   with_tool(() => {
-    for (file, bytes) in examples { write_file(file, bytes) }
-    write_program(read_file("{name}.seq") else panic("no such example"))
+    write_program(load_example(name))
     result = run_command("run program --results feedback.results")
     expect result.exit_code == exit_code and result.stdout.ends_with("smallest margin: {margin}\n")
   })
@@ -761,8 +771,7 @@ test "the echo train keeps up, and its phase cycle cancels the offset" with scen
   var sums = ""
   for echo in 0..64 { sums.add("bin {echo} sum={2 * (640 - 10 * echo)} count=2\n") }
   with_tool(() => {
-    for (file, bytes) in examples { write_file(file, bytes) }
-    write_program(read_file("echo_train.seq") else panic("no such example"))
+    write_program(load_example("echo_train"))
     expect run_command("run program --results echo_train.results --summary") == CommandResult {
       stdout: "{sums}played: 130 pulses, 128 measurements\n"
         + "smallest margin: 42 ticks (instruction 7, due at tick 50)\n",
@@ -777,9 +786,7 @@ test "with its results repeated, the echo train runs for any number of shots" wi
   }
 
   with_tool(() => {
-    for (file, bytes) in examples { write_file(file, bytes) }
-    source = read_file("echo_train.seq") else panic("no such example")
-    write_program(source.replace("set r1, 2 ", "set r1, 1002 "))
+    write_program(load_example("echo_train").replace("set r1, 2 ", "set r1, 1002 "))
     expect run_command("run program --results echo_train.results --repeat-results --summary")
       == CommandResult {
         stdout: "{sums}played: 65,130 pulses, 64,128 measurements\n"

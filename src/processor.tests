@@ -1,9 +1,9 @@
-import ./assembly
+import ./helpers { assembled }
 import ./timeline { Late }
 
 // Runs a program until it leaves its last instruction. Every measurement gives 7.
 fn after_running(source: Str) -> Processor {
-  program = assembly.assemble(source)
+  program = assembled(source)
   var processor = Processor()
   while program.get(processor.address) is some(instruction) {
     _ = processor.execute(instruction, () => 7)
@@ -13,7 +13,7 @@ fn after_running(source: Str) -> Processor {
 }
 
 fn compute(mnemonic: Str, a: i32, b: i32) -> i32 {
-  after_running("set r1, {a}\n set r2, {b}\n {mnemonic} r3, r1, r2").registers[3]
+  after_running("set r1, {a}; set r2, {b}; {mnemonic} r3, r1, r2").registers[3]
 }
 
 test compute {
@@ -30,7 +30,7 @@ test compute {
 }
 
 fn is_taken(mnemonic: Str, a: i32, b: i32) -> Bool {
-  source = "set r1, {a}\n set r2, {b}\n {mnemonic} r1, r2, end\n set r3, 1\n end: wait 0"
+  source = "set r1, {a}; set r2, {b}; {mnemonic} r1, r2, end; set r3, 1; end: wait 0"
   after_running(source).registers[3] == 0
 }
 
@@ -41,9 +41,9 @@ test "branches compare signed numbers" {
   expect is_taken("blt", a, b) == (a < b) and is_taken("bge", a, b) == (a >= b)
 }
 
-expect after_running("set r0, 5\n wait 9\n measure r0, 1\n set r1, r0+1").registers[1] == 1
+expect after_running("set r0, 5; wait 9; measure r0, 1; set r1, r0+1").registers[1] == 1
 
-fn ticks_to_run(lines: Str) -> Tick { after_running(lines.replace(";", "\n")).now }
+fn ticks_to_run(lines: Str) -> Tick { after_running(lines).now }
 
 test ticks_to_run {
   "add r1, r1, 1"                                        => 1
@@ -82,12 +82,12 @@ test "`total` needs no slot" {
 }
 
 test "a pulse can't answer a measurement on the tick that it ends" {
-  expect after_running("wait 10\n measure r1, 5\n pulse r1, 1") fails Late { tick: 15, arrival: 16 }
-  expect after_running("wait 10\n measure r1, 5\n wait 1\n pulse r1, 1").now == 16
+  expect after_running("wait 10; measure r1, 5; pulse r1, 1") fails Late { tick: 15, arrival: 16 }
+  expect after_running("wait 10; measure r1, 5; wait 1; pulse r1, 1").now == 16
 }
 
 test "lengths that make no sense are refused" {
   expect after_running("wait -1") fails BadLength { ticks: -1 }
-  expect after_running("wait 9\n pulse r0, 0") fails BadLength { ticks: 0 }
-  expect after_running("wait 9\n measure r0, 0") fails BadLength { ticks: 0 }
+  expect after_running("wait 9; pulse r0, 0") fails BadLength { ticks: 0 }
+  expect after_running("wait 9; measure r0, 0") fails BadLength { ticks: 0 }
 }

@@ -18,7 +18,7 @@ test "a summary gives its own numbers, in full" (summary: Summary) {
   expect numbers_in(summary_text(summary)) == numbers
 }
 
-test "so does a line of the schedule" (address: Size, event: Event) {
+test "a line of the schedule gives its own numbers, in full" (address: Size, event: Event) {
   var line = ""
   add_event(edit line, address, event)
   asked: List<Int> = match event.request {
@@ -33,13 +33,13 @@ test "so does a line of the schedule" (address: Size, event: Event) {
     == [event.tick] + asked + [event.phase, event.tick - event.arrival, address]
 }
 
-test "so does a line of the sums, with no commas" (number: BinNumber, bin: Bin) {
+test "a line of the sums gives its own numbers, with no commas" (number: BinNumber, bin: Bin) {
   var line = ""
   add_bin(edit line, number, bin)
   expect numbers_in(line) == [number, bin.sum, bin.count] and not line.has(',')
 }
 
-test "so does the reason for a stop" (address: Size, stop: Stop) {
+test "the reason for a stop gives its own numbers, in full" (address: Size, stop: Stop) {
   reason: List<Int> = match stop {
     :late(late) => [late.tick, late.arrival]
     :bad_length(ticks) => [ticks]
