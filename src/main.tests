@@ -1,109 +1,6 @@
 // These tests run the real main on a simulated machine.
-import server/scenarios { CommandResult, read_file, run_command, write_file }
-import ./helpers { assembled }
-
-fn with_tool(scene: fn()) { scenarios.run(main, autostart: false, scene) }
-
-fn refusal(message: Str) -> CommandResult {
-  CommandResult { exit_code: 2, stderr: "pulseq: {message}\n" }
-}
-
-test "a program is assembled, and listed" with scenarios {
-  with_tool(() => {
-    write_file("source", "top: pulse r1, 20\njump top\n")
-    bytes: List<u8> = [0x21, 0, 1, 0, 20, 0, 0, 0, 0x10, 0, 0, 0, 0, 0, 0, 0]
-    expect run_command("assemble source").stdout.bytes == bytes
-
-    write_file("program", bytes)
-    expect run_command("list program") == CommandResult {
-      stdout: "pulse r1, 20                # 0\njump 0                      # 1\n",
-    }
-  })
-}
-
-test "a bad file is refused, with the place of the mistake" with scenarios {
-  with_tool(() => {
-    write_file("source", "wait 5\nplay 1\n")
-    expect run_command("assemble source") == refusal("source: line 2: there's no such instruction")
-    write_file("program", [u8(0); 9])
-    expect run_command("list program")
-      == refusal("program: instruction 1: the file ends partway through it")
-    expect run_command("list missing") == refusal("missing: no such file or folder")
-  })
-}
-
-test "a file that's too large is refused, with the place and the limit" with scenarios {
-  with_tool(() => {
-    write_file("zeros", List.filled(8_388_616, u8(0)))
-    expect run_command("{each("run", "list")} zeros") == refusal(
-      "zeros: instruction 65536: a program holds at most 65,536 instructions (524,288 bytes)"
-    )
-
-    expect run_command("assemble zeros")
-      == refusal("zeros: line 1: a source holds at most 8,388,608 bytes")
-  })
-}
-
-test "source that isn't UTF-8 is refused, with its line" with scenarios {
-  with_tool(() => {
-    // A micro sign, as an editor would save it in Latin-1.
-    write_file("source", concat(["wait 5  # 5 µs\r\n\nhalt  # 5 ", [u8(0xb5)], "s\nhalt\n"]))
-    expect run_command("assemble source") == refusal("source: line 3: it isn't UTF-8 text")
-  })
-}
-
-test "a lone CR ends a line of source" with scenarios {
-  with_tool(() => {
-    write_file("source", "wait 10\n# excite\rpulse r1, 5\nhalt\n")
-    expect run_command("assemble source")
-      == CommandResult { stdout: " \0\0\0\n\0\0\0" + "!\0\u{1}\0\u{5}\0\0\0" + "\0\0\0\0\0\0\0\0" }
-
-    write_file("source", "# echo\rwait 10\r\n\rplay 1\r")
-    expect run_command("assemble source") == refusal("source: line 4: there's no such instruction")
-  })
-}
-
-test "a negative number that doesn't fit is refused, unless it's an angle" with scenarios {
-  with_tool(() => {
-    write_file("source", "set r1, -0x80000000\nwait {each("", "r1")}-0xffffffff\nhalt\n")
-    expect run_command("assemble source")
-      == refusal("source: line 2: expected a number from -0x80000000 to 0xffffffff")
-
-    write_file("source", "rotate -0xc0000000\nfreq -0xffffffff\nphase r1-0xc0000000\n")
-    expect run_command("assemble source")
-      == CommandResult { stdout: "%\0\0\0\0\0\0@" + "#\0\0\0\u{1}\0\0\0" + "$\0\0\u{1}\0\0\0@" }
-  })
-}
-
-test "a hexadecimal number may have a plus sign, and a decimal angle any 32 bits" with scenarios {
-  with_tool(() => {
-    write_file("source", "rotate +0x40000000\nwait +0x10\nfreq -4294967295\nphase r1-3221225472\n")
-    expect run_command("assemble source") == CommandResult {
-      stdout: "%\0\0\0\0\0\0@" + " \0\0\0\u{10}\0\0\0" + "#\0\0\0\u{1}\0\0\0" + "$\0\0\u{1}\0\0\0@",
-    }
-
-    write_file("source", "phase 2147483648\nfreq r2+4294967295\nrotate 4294967296\n")
-    expect run_command("assemble source")
-      == refusal("source: line 3: expected an angle from -4294967295 to 4294967295")
-  })
-}
-
-test "a number that's refused gets its range, or the forms that work" with scenarios {
-  with_tool(() => {
-    write_file("source", "wait 2147483648\n")
-    expect run_command("assemble source")
-      == refusal("source: line 1: expected a number from -2147483648 to 2147483647")
-
-    write_file("source", "wait {each("0X10", "20+r1", "30+r2")}\n")
-    expect run_command("assemble source") == refusal(
-      "source: line 1: expected a number, a register or their sum, as in 20, 0x10, r1 or r1+20"
-    )
-  })
-}
-
-fn write_program(source: Str) {
-  write_file("program", instructions.encode(assembled(source)))
-}
+import server/scenarios { CommandResult, run_command, write_file }
+import ./end_to_end/tool { bad_result_refusal, refusal, two_bin_shots, with_tool, write_program }
 
 test "the schedule has every kind of event, and then the summary" with scenarios {
   with_tool(() => {
@@ -223,13 +120,6 @@ test "a --max-steps that's enough lets the program halt" with scenarios {
     write_program("wait 1; wait 1; halt")
     expect run_command("run program --max-steps {each(3, 1 << 32)}").exit_code == 0
   })
-}
-
-fn bad_result_refusal(line_number: Int) -> CommandResult {
-  refusal(
-    "--results: line {line_number}: expected a decimal number that fits in 32 bits, "
-      + "from -2147483648 to 2147483647"
-  )
 }
 
 test "a bad script is refused" with scenarios {
@@ -415,22 +305,6 @@ test "a sum can reach the end of 64 bits, and going past it stops the run" with 
         stderr: "pulseq: instruction 4 (acquire r0, 10) would take the sum of bin 0 "
           + "outside signed 64 bits\n",
       }
-  })
-}
-
-test "the receiver's instructions are assembled, and listed" with scenarios {
-  with_tool(() => {
-    write_file("source", "wait 20\nweight r3+1\nacquire r4, 16\ntotal r5, r4+2\nhalt\n")
-    bytes = " \0\0\0\u{14}\0\0\0"
-      + "'\0\0\u{3}\u{1}\0\0\0"
-      + "&\0\u{4}\0\u{10}\0\0\0"
-      + "(\u{5}\0\u{4}\u{2}\0\0\0"
-      + "\0\0\0\0\0\0\0\0"
-    expect run_command("assemble source") == CommandResult { stdout: bytes }
-
-    write_file("program", bytes)
-    expect run_command("list program").stdout.lines().map(line => line.cut('#').0.trim())
-      == ["wait 20", "weight r3+1", "acquire r4, 16", "total r5, r4+2", "halt"]
   })
 }
 
@@ -635,13 +509,6 @@ test "--repeat-results needs --results" with scenarios {
   })
 }
 
-// Each shot acquires into bin 0 and then bin 1.
-fn two_bin_shots(shots: Int) -> Text {
-  "wait 50; set r1, {shots}; set r5, 2; shot: set r4, 0;"
-    + "echo: acquire r4, 8; wait 20; add r4, r4, 1; bne r4, r5, echo;"
-    + "sub r1, r1, 1; bne r1, r0, shot; halt"
-}
-
 test "a second --results or --max-steps is refused" with scenarios {
   with_tool(() => {
     write_program(two_bin_shots(2))
@@ -742,55 +609,5 @@ test "every results file and step limit is used, or nothing runs" (given: Argume
         expect result.stdout.contains("bin 0 sum={sum} count=1\n") == given.has(source)
       }
     }
-  })
-}
-
-const examples = embed "../examples/"
-
-// Puts the files of examples/ on the machine, and returns the source of the one that's named.
-fn load_example(name: Str) -> Text {
-  for (file, bytes) in examples { write_file(file, bytes) }
-  read_file("{name}.seq") else panic("no such example")
-}
-
-test "the examples end as README.md says" with scenarios {
-  (name, exit_code, margin) = each(
-    ("echo", 0, "44 ticks (instruction 5, due at tick 50)"),
-    ("feedback", 0, "3 ticks (instruction 3, due at tick 128)"),
-    ("too_fast", 1, "-2 ticks (instruction 3, due at tick 50)"),
-  )
-
-  with_tool(() => {
-    write_program(load_example(name))
-    result = run_command("run program --results feedback.results")
-    expect result.exit_code == exit_code and result.stdout.ends_with("smallest margin: {margin}\n")
-  })
-}
-
-test "the echo train keeps up, and its phase cycle cancels the offset" with scenarios {
-  var sums = ""
-  for echo in 0..64 { sums.add("bin {echo} sum={2 * (640 - 10 * echo)} count=2\n") }
-  with_tool(() => {
-    write_program(load_example("echo_train"))
-    expect run_command("run program --results echo_train.results --summary") == CommandResult {
-      stdout: "{sums}played: 130 pulses, 128 measurements\n"
-        + "smallest margin: 42 ticks (instruction 7, due at tick 50)\n",
-    }
-  })
-}
-
-test "with its results repeated, the echo train runs for any number of shots" with scenarios {
-  var sums = ""
-  for echo in 0..64 {
-    sums.add("bin {echo} sum={1002 * (640 - 10 * echo)} count=1002\n")
-  }
-
-  with_tool(() => {
-    write_program(load_example("echo_train").replace("set r1, 2 ", "set r1, 1002 "))
-    expect run_command("run program --results echo_train.results --repeat-results --summary")
-      == CommandResult {
-        stdout: "{sums}played: 65,130 pulses, 64,128 measurements\n"
-          + "smallest margin: 42 ticks (instruction 7, due at tick 50)\n",
-      }
   })
 }
