@@ -1,6 +1,6 @@
 // Assembling and listing a program, and refusing a bad source or bad bytes.
 import server/scenarios { CommandResult, run_command, write_file }
-import ./tool { refusal, with_tool }
+import ./tool { refusal, with_tool, write_program }
 
 test "a program is assembled, and listed" with scenarios {
   with_tool(() => {
@@ -28,6 +28,50 @@ test "the receiver's instructions are assembled, and listed" with scenarios {
     write_file("program", bytes)
     expect run_command("list program").stdout.lines().map(line => line.cut('#').0.trim())
       == ["wait 20", "weight r3+1", "acquire r4, 16", "total r5, r4+2", "halt"]
+  })
+}
+
+test "a listing has each form of x, and gives targets as addresses" with scenarios {
+  listing = """
+    wait 20                     # 0
+    add r1, r2, r3+4            # 1
+    set r15, r1                 # 2
+    pulse r0, 0                 # 3
+    bge r1, r15, 1              # 4
+    jump 6                      # 5
+    halt                        # 6
+    """
+
+  with_tool(() => {
+    write_program(
+      "wait 20; top: add r1, r2, r3+4; set r15, r1+0; pulse r0, r0; bge r1, r15, top;"
+        + "jump end; end: halt"
+    )
+
+    expect run_command("list program") == CommandResult { stdout: "{listing}\n" }
+  })
+}
+
+test "blanks, signs after a plus, labels and a colon in a comment all assemble" with scenarios {
+  source = """
+    top:
+    \twait r1 + 0x10  # a: b
+    set r2,r1++5
+    rotate r1+-0xffffffff
+    beq r1, r2, end_1
+    jump top
+    end_1: halt
+    """
+
+  bytes = " \0\0\u{1}\u{10}\0\0\0"
+    + "\u{1}\u{2}\0\u{1}\u{5}\0\0\0"
+    + "%\0\0\u{1}\u{1}\0\0\0"
+    + "\u{11}\0\u{1}\u{2}\u{5}\0\0\0"
+    + "\u{10}\0\0\0\0\0\0\0"
+    + "\0\0\0\0\0\0\0\0"
+  with_tool(() => {
+    write_file("source", "{source}\n")
+    expect run_command("assemble source") == CommandResult { stdout: bytes }
   })
 }
 
@@ -88,6 +132,22 @@ test "a bad file is refused, with the place of the mistake" with scenarios {
     expect run_command("list program")
       == refusal("program: instruction 1: the file ends partway through it")
     expect run_command("list missing") == refusal("missing: no such file or folder")
+  })
+}
+
+test "a mistake in a label is reported before one in an earlier instruction" with scenarios {
+  with_tool(() => {
+    write_file("source", "wait r1-+5\ntop: halt\ntop: halt\n")
+    expect run_command("assemble source") == refusal("source: line 3: the label is already in use")
+  })
+}
+
+test "a flaw that the run would never reach is refused before anything plays" with scenarios {
+  with_tool(() => {
+    playable = " \0\0\0\u{14}\0\0\0" + "!\0\0\0\u{5}\0\0\0" + "\0\0\0\0\0\0\0\0"
+    write_file("program", playable + " \u{1}\0\0\u{5}\0\0\0")
+    expect run_command("run program")
+      == refusal("program: instruction 3: a field that it doesn't use isn't zero")
   })
 }
 

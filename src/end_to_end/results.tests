@@ -27,6 +27,20 @@ test "results are read in order, and only as far as they're needed" with scenari
   })
 }
 
+test "replacing a result that's on its way drops it, with no stall" with scenarios {
+  with_tool(() => {
+    write_program("wait 10; measure r1, 50; set r1, 3; pulse r1, 5")
+    expect run_command("run program --results -", input: "77\n") == CommandResult {
+      exit_code: 3,
+      stdout: "10 measure length=50 phase=0x00000000 margin=8 instruction=1\n"
+        + "60 pulse amplitude=3 length=5 phase=0x00000000 margin=56 instruction=3\n"
+        + "played: 1 pulse, 1 measurement\n"
+        + "smallest margin: 8 ticks (instruction 1, due at tick 10)\n",
+      stderr: "pulseq: the program ran off its end at instruction 4, with no halt\n",
+    }
+  })
+}
+
 test "a lone CR ends a line of results" with scenarios {
   with_tool(() => {
     write_program("wait 10; measure r1, 5; measure r2, 5; wait 20; pulse r1, 1; pulse r2, 1; halt")

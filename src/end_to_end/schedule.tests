@@ -30,6 +30,27 @@ test "the schedule has every kind of event, and then the summary" with scenarios
   })
 }
 
+test "amplitudes show what the arithmetic gives, and a branch compares with signs" with scenarios {
+  output = """
+    100 pulse amplitude=-42 length=5 phase=0x00000000 margin=93 instruction=3
+    105 pulse amplitude=2147483645 length=5 phase=0x00000000 margin=96 instruction=5
+    110 pulse amplitude=0 length=5 phase=0x00000000 margin=99 instruction=7
+    115 pulse amplitude=10 length=5 phase=0x00000000 margin=99 instruction=12
+    played: 4 pulses, 0 measurements
+    smallest margin: 93 ticks (instruction 3, due at tick 100)
+    """
+
+  with_tool(() => {
+    write_program(
+      "wait 100; sub r1, r0, 6; mul r2, r1, 7; pulse r2, 5; shr r3, r1, 33; pulse r3, 5;"
+        + "shl r3, r1, 31; pulse r3, 5; and r4, r2, 15; or r4, r4, 9; xor r4, r4, 5;"
+        + "bge r1, r0, end; pulse r4, 5; wait 1; end: halt"
+    )
+
+    expect run_command("run program") == CommandResult { stdout: "{output}\n" }
+  })
+}
+
 test "a tick that needs more than 32 bits is printed in full" with scenarios {
   with_tool(() => {
     write_program("wait 0x7f7f7f7f;".repeat(3) + "pulse r0, 1; halt")
@@ -62,6 +83,40 @@ test "a late pulse is named, and everything before it has played" with scenarios
         + "smallest margin: -2 ticks (instruction 3, due at tick 5)\n",
       stderr: "pulseq: instruction 3 (pulse r1, 20) is late: "
         + "it was due at tick 5, but reached the queue at tick 7\n",
+    }
+  })
+}
+
+test "the ninth event on one tick is late" with scenarios {
+  var schedule = ""
+  for n in 1..=8 {
+    schedule.add(
+      "100 rotate angle=0x00000001 phase=0x0000000{n} margin={102 - 4 * n} instruction=1\n"
+    )
+  }
+
+  with_tool(() => {
+    write_program("wait 100; rotate 1; jump 1")
+    expect run_command("run program") == CommandResult {
+      exit_code: 1,
+      stdout: "{schedule}played: 0 pulses, 0 measurements\n"
+        + "smallest margin: -1 ticks (instruction 1, due at tick 100)\n",
+      stderr: "pulseq: instruction 1 (rotate 1) is late: "
+        + "it was due at tick 100, but reached the queue at tick 101\n",
+    }
+  })
+}
+
+test "a sweep of lengths stops when it reaches zero, and keeps its schedule" with scenarios {
+  with_tool(() => {
+    write_program("wait 20; set r1, 2; again: pulse r0, r1; wait 10; sub r1, r1, 1; jump again")
+    expect run_command("run program") == CommandResult {
+      exit_code: 3,
+      stdout: "20 pulse amplitude=0 length=2 phase=0x00000000 margin=17 instruction=2\n"
+        + "32 pulse amplitude=0 length=1 phase=0x00000000 margin=23 instruction=2\n"
+        + "played: 2 pulses, 0 measurements\n"
+        + "smallest margin: 17 ticks (instruction 2, due at tick 20)\n",
+      stderr: "pulseq: instruction 2 (pulse r0, r1) can't last for 0 ticks\n",
     }
   })
 }
