@@ -206,7 +206,7 @@ That covers the receiver's bins.
 
 ## What's only tested
 - The text of the schedule, the summary and the messages, and the other exit codes. Their numbers
-  are read back for generated values, and test/run.sh compares every line of a million-pulse
+  are read back for generated values, and test/long_runs.sh compares every line of a million-pulse
   schedule, and of the largest program's.
 - Which reason is given for a bad length, a bad bin, a sum that doesn't fit, a missing result or the
   end of the clock.

@@ -2,8 +2,9 @@
 # Two million acquisitions fill every bin, from the highest down. Each has a result of its own, and
 # each shot has a weight of its own, which is large enough that the sums need more than 32 bits.
 set -eu
+. "$(dirname "$0")/helpers.sh"
 
-cat > source <<END
+assemble <<END
        wait 50
        set r1, 128
 shot:  mul r3, r1, -1000
@@ -16,7 +17,6 @@ next:  acquire r2, 20
        bne r1, r0, shot
        halt
 END
-"$PROGRAM" assemble source > program
 awk 'BEGIN {
   for (shot = 128; shot > 0; shot--) {
     for (bin = 16383; bin >= 0; bin--) {

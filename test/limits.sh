@@ -1,6 +1,7 @@
 #!/bin/sh
 # A file exactly at a limit is accepted. A longer one is refused, without being read to its end.
 set -eu
+. "$(dirname "$0")/helpers.sh"
 
 program_bytes=524288
 source_bytes=8388608
@@ -8,30 +9,25 @@ long_program='instruction 65536: a program holds at most 65,536 instructions (52
 long_source='a source holds at most 8,388,608 bytes'
 
 # Checks that the command $1 refuses the file $2 with the message $3.
-expect_refused() {
-  code=0
-  "$PROGRAM" "$1" "$2" > out 2> err || code=$?
-  [ "$code: $(cat err)" = "2: pulseq: $2: $3" ] && [ ! -s out ] \
-    || { echo "$1 $2: exit code $code: $(cat err)"; exit 1; }
-}
+expect_file_refused() { expect_refusal "$2: $3" "$1" "$2"; }
 
 # Checks that the command $1 accepts the file $2, by name and through a pipe, and that one more byte
 # gets the message $3.
 expect_at_limit() {
-  "$PROGRAM" "$1" "$2" > out
+  expect_exit 0 "$1" "$2" > out
   cat "$2" | "$PROGRAM" "$1" /dev/stdin | cmp - out
   { cat "$2"; printf '\377'; } > longer
-  expect_refused "$1" longer "$3"
-  cat longer | expect_refused "$1" /dev/stdin "$3"
+  expect_file_refused "$1" longer "$3"
+  cat longer | expect_file_refused "$1" /dev/stdin "$3"
 }
 
 # Checks that the command $1 refuses a huge file with the message $2. The pipe stands for an endless
 # one. It does end, so that a program that reads it all fails this test and doesn't fill the memory.
 expect_huge_refused() {
   { head -c $((2 * source_bytes)) /dev/zero 2> /dev/null && touch drained; } \
-    | expect_refused "$1" /dev/stdin "$2"
-  [ ! -e drained ] || { echo "$1 read the whole pipe"; exit 1; }
-  expect_refused "$1" huge "$2"
+    | expect_file_refused "$1" /dev/stdin "$2"
+  [ ! -e drained ] || fail "$1 read the whole pipe"
+  expect_file_refused "$1" huge "$2"
 }
 
 dd if=/dev/null of=huge bs=1 seek=2147483648 2> /dev/null  # It takes no room on the disk.
@@ -52,4 +48,4 @@ head -c $source_bytes /dev/zero | tr '\0' '\r' > source
 expect_at_limit assemble source "line 8388609: $long_source"
 
 { echo 'top:  # Neither a label nor a comment counts.'; yes halt | head -n 65537; } > source
-expect_refused assemble source 'line 65538: a program holds at most 65,536 instructions'
+expect_file_refused assemble source 'line 65538: a program holds at most 65,536 instructions'

@@ -1,6 +1,7 @@
 #!/bin/sh
 # However a command would have ended, it reports output that couldn't be written, and exits with 2.
 set -eu
+. "$(dirname "$0")/helpers.sh"
 
 if [ ! -c /dev/full ]; then
   echo "it needs /dev/full to stand for a full disk" > "$SKIP_FILE"
@@ -9,22 +10,14 @@ fi
 
 # Runs the built program with the arguments after $1. With room for its output, it exits with $1.
 expect_loss_reported() {
-  usual_code=$1
+  expect_exit "$@" > out
   shift
-  code=0
-  "$PROGRAM" "$@" > out 2> err || code=$?
-  [ "$code" = "$usual_code" ] || { echo "$*: exit code $code: $(cat err)"; exit 1; }
-
-  code=0
-  "$PROGRAM" "$@" > /dev/full 2> err || code=$?
-  [ "$code: $(cat err)" = "2: pulseq: standard output: the disk is full" ] \
-    || { echo "$*, on a full disk: exit code $code: $(cat err)"; exit 1; }
+  expect_error 'standard output: the disk is full' "$@" > /dev/full
 }
 
 # Runs the source $2, whose lines end at semicolons, with and without its schedule.
 expect_run_reports_loss() {
-  echo "$2" | tr ';' '\n' > source
-  "$PROGRAM" assemble source > program
+  echo "$2" | tr ';' '\n' | assemble
   expect_loss_reported "$1" run program --max-steps 100
   expect_loss_reported "$1" run program --max-steps 100 --summary
 }
@@ -51,7 +44,6 @@ expect_run_reports_loss 3 'wait 2; pulse r0, 1; total r1, -1'
 expect_run_reports_loss 3 'wait 2; pulse r0, 1'
 
 # A run whose output was lost has no warning about its last round of results.
-printf 'wait 9\nmeasure r0, 1\nmeasure r0, 1\nmeasure r0, 1\nhalt\n' > source
-"$PROGRAM" assemble source > program
+printf 'wait 9\nmeasure r0, 1\nmeasure r0, 1\nmeasure r0, 1\nhalt\n' | assemble
 echo 1 2 > results
 expect_loss_reported 0 run program --results results --repeat-results

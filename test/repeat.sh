@@ -1,20 +1,21 @@
 #!/bin/sh
 # Runs --repeat-results at full size, on real files and pipes.
 set -eu
+. "$(dirname "$0")/helpers.sh"
 
 kept=131072
 
-# Runs `program` with --repeat-results and the results $1, and compares its output with `expected`,
-# and its messages with `warning`.
+# Runs `program` with --repeat-results and the results $1, and compares its output with
+# `expected_out`, and its messages with `expected_err`.
 expect_output() {
-  "$PROGRAM" run program --results "$1" --repeat-results --summary > out 2> err
-  cmp expected out
-  diff warning err
+  expect_exit 0 run program --results "$1" --repeat-results --summary > out
+  cmp expected_out out
+  diff expected_err err
 }
 
 # It goes round all the bins, and each acquisition has a weight of its own, so that the order of the
 # results matters.
-cat > source <<END
+assemble <<END
        wait 50
        set r3, 400000
 next:  add r1, r1, 1
@@ -24,7 +25,6 @@ next:  add r1, r1, 1
        blt r1, r3, next
        halt
 END
-"$PROGRAM" assemble source > program
 
 # Writes a list of $1 numbers, and the output and the warning that it should give.
 prepare() {
@@ -47,12 +47,12 @@ prepare() {
     print "played: 0 pulses, 400,000 measurements"
     print "smallest margin: 44 ticks (instruction 5, due at tick 50)"
 
-    printf "" > "warning"
+    printf "" > "expected_err"
     if (size < 400000 && 400000 % size) {
       printf "pulseq: warning: the last round of results used only %d of %d numbers\n",
-        400000 % size, size > "warning"
+        400000 % size, size > "expected_err"
     }
-  }' > expected
+  }' > expected_out
 }
 
 # A list that's kept repeats from a file.
@@ -70,13 +70,10 @@ for size in 200000 200001 399999 400001 $((kept + 1)); do
 done
 
 # Any other input is refused, in words that are true of them all. What they advise is the run above.
-expect_refusal() {
-  code=0
-  "$PROGRAM" run program --results "$1" --repeat-results --summary > out 2> err || code=$?
-  expected="2: pulseq: --results: number 131073: this input can only be read once, so it can repeat"
-  expected="$expected at most 131,072 numbers; give --results a regular file's name"
-  [ "$code: $(cat err)" = "$expected" ] && [ ! -s out ] \
-    || { echo "$1: exit code $code: $(cat err)"; exit 1; }
+expect_too_long() {
+  too_long="--results: number 131073: this input can only be read once, so it can repeat"
+  too_long="$too_long at most 131,072 numbers; give --results a regular file's name"
+  expect_refusal "$too_long" run program --results "$1" --repeat-results --summary
 }
 
 # Calls $1 with each kind of input that can only be read once.
@@ -95,7 +92,7 @@ with_each_stream() {
   wait
 }
 
-with_each_stream expect_refusal
+with_each_stream expect_too_long
 
 # But each of them repeats a list that's kept, and can use a longer one to its last number.
 for size in 127 $kept 400000; do

@@ -1,20 +1,16 @@
 #!/bin/sh
-# Runs the built program, $PROGRAM, at sizes that the simulated tests don't reach.
+# Checks the schedule and the summary of runs that are too long for the simulated tests: millions of
+# repetitions, the largest program, and one that reaches the end of the clock.
 set -eu
+. "$(dirname "$0")/helpers.sh"
 
-# Assembles standard input, and runs it with these options. Checks that it exits with code $1.
+# Assembles standard input, and runs it with endless results and the options after $1. Checks that
+# it exits with the code $1.
 run_source() {
-  expected_code=$1
+  exit_code=$1
   shift
-  cat > source
-  "$PROGRAM" assemble source > program
-  code=0
-  yes 1 | "$PROGRAM" run program --results - "$@" > out 2> err || code=$?
-  [ "$code" = "$expected_code" ] || { echo "exit code $code: $(cat err)"; exit 1; }
-}
-
-expect_line() {
-  grep -qxF -- "$2" "$1" || { echo "expected '$2' in $1, but got: $(tail -n 5 "$1")"; exit 1; }
+  assemble
+  yes 1 | expect_exit "$exit_code" run program --results - "$@" > out
 }
 
 # Ten million repetitions, each of which waits for a result from an endless pipe.
@@ -32,7 +28,7 @@ expect_line out 'played: 10,000,000 pulses, 10,000,000 measurements'
 expect_line out 'smallest margin: 1 tick (instruction 2, due at tick 66)'
 
 # The millionth pulse is on its tick and in phase: 10 + 999,999 * 5,000 ticks, at 3 steps each.
-cat > source <<END
+assemble <<END
        wait 10
        freq 3
        set r1, 1000000
@@ -41,8 +37,7 @@ again: pulse r1, 5000
        bne r1, r0, again
        halt
 END
-"$PROGRAM" assemble source > program
-"$PROGRAM" run program > out
+expect_exit 0 run program > out
 phase=$(printf %08x $((999999 * 5000 * 3 % 4294967296)))
 expect_line out "4999995010 pulse amplitude=1 length=5000 phase=0x$phase margin=39999 instruction=3"
 
