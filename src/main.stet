@@ -1,4 +1,4 @@
-// The command line: reads the files, and turns each failure into a message and an exit code.
+// The command line: runs its command, and turns each failure into a message and an exit code.
 
 must only panic explicitly
 
@@ -7,11 +7,12 @@ import io
 import system
 import ./assembly
 import ./experiment
-import ./instructions { Instruction }
+import ./input { BadProgram, BadSource }
+import ./instructions
 import ./processor { Processor }
 import ./receiver { Bin, BinNumber, Receiver }
 import ./report
-import ./script { BadResult, Script, TooLongToRepeat, max_kept }
+import ./script { BadResult, Script, TooLongToRepeat }
 import ./summary { Summary }
 
 // Emulates a laboratory pulse sequencer.
@@ -38,53 +39,13 @@ data Failure { exit_code: u8, message: Text }
 
 fn bad_input(take message: Text) -> Failure { Failure { exit_code: bad_input_code, message } }
 
-// Returns the file's bytes, or if it has more than `max_bytes`, as far as the first byte too many.
-fn read_limited(path: Path, max_bytes: u32) -> List<u8> {
-  claim never uses files except [files.read]
-  claim every contents: List<u8> {
-    if succeeds and io.holds(path.display(), contents) {
-      result == contents[..min(contents.size, max_bytes + 1)]
-    }
-  }
-
-  file = io.open(path)
-
-  // `read_all` starts again if the file is rewritten meanwhile, but keeps nothing of one that's too
-  // long. So it's no use for a pipe, which can only be read once.
-  if file.stat().kind is :file {
-    { return file.read_all(max_bytes) } catch io.Error { reason: :too_large, .. } {}
-  }
-
-  var reader = file.reader(max_bytes: Int(max_bytes) + 1)
-  _ = reader.fill(Int(max_bytes) + 1)
-  copy reader.buffered()
-}
-
 fn assemble(file: cli.File) {
-  source = read_limited(file.path(), assembly.max_source_bytes)
-  program = assembly.assemble(source) catch bad {
-    fail bad_input("{file.text()}: line {bad.line_number}: {bad.mistake.message}")
-  }
-
+  program = input.assemble_source(file)
   io.with_stdout(add => add(instructions.encode(program)))
 }
 
-fn read_program(file: cli.File) -> List<Instruction> {
-  // It's all that was decoded from all of the file.
-  claim every contents: List<u8> {
-    if succeeds and io.holds(file.path().display(), contents) {
-      any instructions.decode(bytes) returned decoded { bytes == contents and result == decoded }
-    }
-  }
-
-  bytes = read_limited(file.path(), instructions.max_program_bytes)
-  instructions.decode(bytes) catch bad {
-    fail bad_input("{file.text()}: instruction {bad.address}: {bad.flaw.message}")
-  }
-}
-
 fn list(file: cli.File) {
-  program = read_program(file)
+  program = input.read_program(file)
   io.with_stdout(add => add(assembly.listing(program)))
 }
 
@@ -151,12 +112,8 @@ fn run(file: cli.File, options: RunOptions) {
   // A run that halts has its last round of results checked.
   claim if succeeds { warn_if_unfinished.calls.size == 1 }
 
-  program = read_program(file)
-  var results: Script? = none
-  if options.results is some(named) {
-    results = Script(io.reader_or_stdin(named.path()), repeats: options.repeat_results)
-  }
-
+  program = input.read_program(file)
+  var results = input.open_results(options.results, options.repeat_results)
   var stopped: Failure? = none
   io.with_stdout(add => {
     var line = ""
@@ -189,9 +146,7 @@ fn warn_if_unfinished(results: Script?) {
     == if results is some(script) and script.unfinished_round() is not none { 1 } else { 0 }
 
   if results is some(script) and script.unfinished_round() is some(round) {
-    Log.line(
-      "pulseq: warning: the last round of results used only {round.used} of {round.size} numbers"
-    )
+    Log.line("pulseq: {system.unquoted_line(report.unfinished_round_text(round))}")
   }
 }
 
@@ -231,7 +186,7 @@ fn main() -> u8 {
     any cli.read<Command>(_, _, _, _, _) returned command {
       command is :run(file, options)
         and max_steps == options.max_steps
-        and any read_program(from) returned whole { from == file and program == whole }
+        and any input.read_program(from) returned whole { from == file and program == whole }
     }
   }
 
@@ -268,18 +223,10 @@ fn main() -> u8 {
     failure = match e {
       cli.Error(error) => return cli.report(error)
       Failure(failure) => failure
-      BadResult(bad) => {
-        bad_input(
-          "--results: line {bad.line_number}: expected a decimal number that fits in 32 bits, "
-            + "from -2147483648 to 2147483647"
-        )
-      }
-      TooLongToRepeat(_) => {
-        bad_input(
-          "--results: number {max_kept + 1}: this input can only be read once, so it can repeat "
-            + "at most {max_kept.with_commas()} numbers; give --results a regular file's name"
-        )
-      }
+      BadSource(bad) => bad_input(report.bad_source_text(bad.file, bad.line))
+      BadProgram(bad) => bad_input(report.bad_program_text(bad.file, bad.instruction))
+      BadResult(bad) => bad_input(report.bad_result_text(bad))
+      TooLongToRepeat(_) => bad_input(report.too_long_to_repeat_text())
       io.Error(error) => bad_input(error.unquoted())
     }
 

@@ -1,9 +1,10 @@
-// The words of the schedule, the sums, the summary and the reasons for stopping.
+// The words of the schedule, the sums, the summary and the messages. Nothing here prints.
 
-import ./assembly
+import ./assembly { BadLine }
 import ./experiment { Stop }
-import ./instructions { Instruction }
+import ./instructions { BadInstruction, Instruction }
 import ./receiver { Bin, BinNumber, bin_count }
+import ./script { BadResult, UnfinishedRound, max_kept }
 import ./summary { Summary }
 import ./timeline { Event }
 
@@ -56,4 +57,26 @@ pub fn stop_text(stop: Stop, program: [Instruction], address: Int) -> Text {
     :no_halt => "the program ran off its end at {name}, with no halt"
     :step_limit => "--max-steps ran out before {name}"
   }
+}
+
+pub fn unfinished_round_text(round: UnfinishedRound) -> Text {
+  "warning: the last round of results used only {round.used} of {round.size} numbers"
+}
+
+pub fn bad_result_text(bad: BadResult) -> Text {
+  "--results: line {bad.line_number}: expected a decimal number that fits in 32 bits, "
+    + "from -2147483648 to 2147483647"
+}
+
+pub fn too_long_to_repeat_text() -> Text {
+  "--results: number {max_kept + 1}: this input can only be read once, so it can repeat "
+    + "at most {max_kept.with_commas()} numbers; give --results a regular file's name"
+}
+
+pub fn bad_source_text(file: Str, bad: BadLine) -> Text {
+  "{file}: line {bad.line_number}: {bad.mistake.message}"
+}
+
+pub fn bad_program_text(file: Str, bad: BadInstruction) -> Text {
+  "{file}: instruction {bad.address}: {bad.flaw.message}"
 }
