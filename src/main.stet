@@ -9,11 +9,9 @@ import ./assembly
 import ./experiment
 import ./input { BadProgram, BadSource }
 import ./instructions
-import ./processor { Processor }
-import ./receiver { Bin, BinNumber, Receiver }
+import ./output
 import ./report
 import ./script { BadResult, Script, TooLongToRepeat }
-import ./summary { Summary }
 
 // Emulates a laboratory pulse sequencer.
 type Command =
@@ -49,94 +47,26 @@ fn list(file: cli.File) {
   io.with_stdout(add => add(assembly.listing(program)))
 }
 
-// README.md's line for a bin. It shares nothing with the code that makes one.
-spec fn bin_line(number: Int, bin: Bin) -> [u8] {
-  "bin {number} sum={bin.sum} count={bin.count}\n".bytes
-}
-
-// Prints all that follows the schedule.
-fn print_ending(sums: Receiver, used: [BinNumber], summary: Summary) {
-  claim if succeeds {
-    last report.summary_text returned text
-      and io.printed() == used.flat_map(number => bin_line(number, sums.bins[number])) + text.bytes
-  }
-
-  io.with_stdout(add => {
-    // These go out a line at a time, so that longer sums take no more memory.
-    var line = ""
-    for number in used {
-      line.clear()
-      report.add_bin(edit line, number, sums.bins[number])
-      add(line)
-    }
-
-    add(report.summary_text(summary))
-  })
-}
-
-// Whether a line has been made and written for each event that has been queued. `experiment.run`
-// claims that `Summary.add` is called once for each, and those calls are quicker to count.
-spec fn has_every_line() -> Bool {
-  report.add_event.calls.size == Summary.add.calls.size
-    and Stdout.write.calls.size == Summary.add.calls.size
-}
-
 fn run(file: cli.File, options: RunOptions) {
-  // A line of the schedule is only made for the event that has just been queued, and only once.
-  claim before report.add_event(_, address, event) {
-    last Processor.execute(latest, _, _) returned queued
-      and queued == event
-      and address == latest.address - 1
+  // It prints nothing but what output.stet claims, and only prints that once.
+  claim never uses Stdout except [output.print_run]
+  claim output.print_run.calls.size <= 1
+  claim before output.print_run(_, _, _, skips_schedule) { skips_schedule == options.summary }
+
+  // A run that halts has been printed, and has its last round of results checked.
+  claim if succeeds {
+    output.print_run returned none and warn_if_unfinished.calls.size == 1
   }
-
-  claim before report.add_event(_, _, _) { not options.summary and has_every_line() }
-
-  // No event is left out or held back, whether the program goes on, halts or is stopped.
-  claim before Processor.execute(_, _, _) { options.summary or has_every_line() }
-  claim before Receiver.used_bins(_) { options.summary or has_every_line() }
-
-  // The sums come after the schedule, and the summary after them.
-  claim before report.add_event(_, _, _) { Receiver.used_bins never called }
-  claim before report.summary_text(_) { Receiver.used_bins.calls.size == 1 }
-  claim if succeeds { report.summary_text.calls.size == 1 }
-
-  // Nothing is printed but the schedule and then the ending, whose every byte is claimed above.
-  claim never uses Stdout except [Stdout.write, Stdout.flush]
-  claim before print_ending(_, _, _) {
-    Stdout.write.calls.size == if options.summary { 0 } else { Summary.add.calls.size }
-  }
-
-  claim before Stdout.write(_) { print_ending never returned _ }
-  claim if succeeds { print_ending.calls.size == 1 }
-
-  // A run that halts has its last round of results checked.
-  claim if succeeds { warn_if_unfinished.calls.size == 1 }
 
   program = input.read_program(file)
   var results = input.open_results(options.results, options.repeat_results)
-  var stopped: Failure? = none
-  io.with_stdout(add => {
-    var line = ""
-    outcome = experiment.run(
-      program,
-      options.max_steps,
-      () => if edit results is some(script) { script.next() } else { none },
-      (address, event) => if not options.summary {
-        line.clear()
-        report.add_event(edit line, address, event)
-        add(line)
-      },
-    )
-
-    print_ending(outcome.receiver, outcome.receiver.used_bins(), outcome.summary)
-    if outcome.stop is some(stop) {
-      exit_code = if stop is :late(_) { late_code } else { stopped_code }
-      stopped = Failure { exit_code, message: report.stop_text(stop, program, outcome.address) }
+  if output.print_run(program, options.max_steps, edit results, options.summary) is some(stopped) {
+    fail Failure {
+      exit_code: if stopped.reason is :late(_) { late_code } else { stopped_code },
+      message: report.stop_text(stopped.reason, program, stopped.address),
     }
-  })
+  }
 
-  // Failing inside `with_stdout` would hide its own failure to write the last of the output.
-  if stopped is some(failure) { fail failure }
   warn_if_unfinished(results)
 }
 
@@ -164,12 +94,6 @@ fn perform_command_line() {
   }
 }
 
-spec fn ends_with_summary() -> Bool {
-  last report.summary_text returned text
-    and last Stdout.write(data) returned _
-    and data == text.bytes
-}
-
 fn main() -> u8 {
   // Output that couldn't be written is never passed off as a run that halted, was late or stopped.
   // That covers all output, since there's no other way to print.
@@ -190,31 +114,9 @@ fn main() -> u8 {
     }
   }
 
-  // Each bin that the run used gets one line before the summary, in order, and no other bin does.
-  claim before Receiver.used_bins(sums) {
-    last experiment.run returned outcome and sums == outcome.receiver
-  }
-
-  claim before print_ending(sums, used, _) {
-    last Receiver.used_bins(from) returned listed and sums == from and used == listed
-  }
-
-  claim before report.add_bin(_, number, bin) {
-    last Receiver.used_bins(sums) returned used
-      and used.get(report.add_bin.calls.size) == number
-      and bin == sums.bins[number]
-  }
-
-  claim before report.summary_text(_) {
-    last Receiver.used_bins returned used and report.add_bin.calls.size == used.size
-  }
-
-  // The summary is the run's own, and its text is the last thing that's printed.
-  claim before report.summary_text(summary) {
-    last experiment.run returned outcome and summary == outcome.summary
-  }
-
-  claim result == bad_input_code or not (experiment.run returned _) or ends_with_summary()
+  // Unless the exit code is 2, a run's output is complete, and nothing is printed after it.
+  claim result == bad_input_code or not (experiment.run returned _) or output.print_run returned _
+  claim before Stdout.write(_) { output.print_run never returned _ }
 
   // Nothing that exits with another code has a warning.
   claim result == 0 or warn_if_unfinished never called
