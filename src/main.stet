@@ -11,7 +11,8 @@ import ./input { BadProgram, BadSource }
 import ./instructions
 import ./output
 import ./report
-import ./script { BadResult, Script, TooLongToRepeat }
+import ./scanner { BadResult }
+import ./script { Script, TooLongToRepeat }
 
 // Emulates a laboratory pulse sequencer.
 type Command =

@@ -4,7 +4,8 @@ import ./assembly { BadLine }
 import ./experiment { Stop }
 import ./instructions { BadInstruction, Instruction }
 import ./receiver { Bin, BinNumber, bin_count }
-import ./script { BadResult, UnfinishedRound, max_kept }
+import ./scanner { BadResult }
+import ./script { UnfinishedRound, max_kept }
 import ./summary { Summary }
 import ./timeline { Event }
 

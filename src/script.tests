@@ -1,5 +1,6 @@
 import system { FakeDisk }
 import ./helpers { Ending }
+import ./scanner { BadResult }
 
 with Fs, Disk, FileInfo, FileControl = FakeDisk.new()
 
