@@ -74,9 +74,9 @@ fn run(file: cli.File, options: RunOptions) {
 // A list that has lost or gained a number drifts across the bins, and seldom ends on a whole round.
 fn warn_if_unfinished(results: Script?) {
   claim Log.line.calls.size
-    == if results is some(script) and script.unfinished_round() is not none { 1 } else { 0 }
+    == if results is some(script) and script.rounds.unfinished() is not none { 1 } else { 0 }
 
-  if results is some(script) and script.unfinished_round() is some(round) {
+  if results is some(script) and script.rounds.unfinished() is some(round) {
     Log.line("pulseq: {system.unquoted_line(report.unfinished_round_text(round))}")
   }
 }

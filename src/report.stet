@@ -4,8 +4,9 @@ import ./assembly { BadLine }
 import ./experiment { Stop }
 import ./instructions { BadInstruction, Instruction }
 import ./receiver { Bin, BinNumber, bin_count }
+import ./rounds { UnfinishedRound }
 import ./scanner { BadResult }
-import ./script { UnfinishedRound, max_kept }
+import ./script { max_kept }
 import ./summary { Summary }
 import ./timeline { Event }
 

@@ -1,5 +1,7 @@
+// These cover scanner.stet and rounds.stet too, by way of the script that uses them.
 import system { FakeDisk }
 import ./helpers { Ending }
+import ./rounds { UnfinishedRound }
 import ./scanner { BadResult }
 
 with Fs, Disk, FileInfo, FileControl = FakeDisk.new()
@@ -149,6 +151,6 @@ test "a round is unfinished in the same way, whether the list is kept or read ag
   expected: List<Int?> = [none, none, none, 1, 2, none, 1, 2, none, 1]
   for used in expected {
     _ = script.next()
-    expect script.unfinished_round() == used.map(count => UnfinishedRound { used: count, size: 3 })
+    expect script.rounds.unfinished() == used.map(count => UnfinishedRound { used: count, size: 3 })
   }
 }
