@@ -60,161 +60,55 @@ pub inline fn Processor.execute<E>(
 ) -> Event? {
   require @address < Int.max_value()
 
+  // Each rule is spelled out in processor_rules.stet, under the same heading.
   spec prior = old self
-  spec x = x_of(prior, instruction)
-  spec moved = if instruction.op is :wait | :pulse | :measure | :acquire { x } else { 0 }
-  spec writes = instruction.op is :measure or computed(prior, instruction) is not none
-  spec finish = earliest_start(prior, instruction) + ticks_of(prior, instruction)
 
-  // An instruction for the timeline is never dropped, changed or moved. It plays where the program
-  // had put the cursor, which the processor hadn't passed by the time that it was queued.
-  claim if succeeds { (result is not none) == makes_event(instruction.op) }
-  claim if succeeds and result is some(event) { asks_for(prior, instruction, event.request) }
-  claim if succeeds and result is some(event) {
-    event.tick == prior.timeline.cursor and event.arrival == @now and @now <= event.tick
+  // Exact ticks
+  claim if succeeds { plays_as_asked(prior, self, instruction, result) }
+  claim if succeeds { moves_cursor_as_asked(prior, self, instruction) }
+  claim (fails Late) == is_late(prior, instruction)
+  claim if fails Late(late) {
+    late.tick == prior.timeline.cursor and late.arrival == finish_of(prior, instruction)
   }
 
-  // A wait, a pulse or a measurement moves the cursor on by x, and nothing else moves it.
+  // Phase
   claim if succeeds {
-    moved >= 0 and @timeline.cursor == prior.timeline.cursor + moved
+    changes_oscillator_as_asked(prior, self, instruction, result)
   }
 
-  // Each event takes one place in the queue.
-  claim if succeeds {
-    @timeline.queue.history == match result {
-      some(event) => prior.timeline.queue.history + [event.tick]
-      none => prior.timeline.queue.history
-    }
-  }
+  // The queue
+  claim if succeeds { takes_one_slot(prior, self, result) }
+  claim if succeeds { waits_for_slot(prior, self, instruction) }
 
-  // Only `freq`, `phase` and `rotate` change the oscillator, each by its x and on its own tick. An
-  // event has the phase that follows its change.
-  claim if succeeds and instruction.op is not (:set_frequency | :set_phase | :rotate) {
-    @timeline.oscillator == prior.timeline.oscillator
-  }
+  // Measurements
+  claim if succeeds { waits_for_registers(prior, self, instruction) }
+  claim if succeeds { holds_register_until_end(prior, self, instruction, result) }
+  claim keeps_other_registers(prior, self, instruction)
 
-  claim if succeeds and result is some(event) {
-    phase = prior.timeline.oscillator.phase_at(event.tick)
-    frequency = prior.timeline.oscillator.frequency
-    event.phase == @timeline.oscillator.phase_at(event.tick)
-      and (event.phase, @timeline.oscillator.frequency) == match instruction.op {
-        :set_frequency => (phase, u32.wrap(x))
-        :set_phase => (u32.wrap(x), frequency)
-        :rotate => (phase +% u32.wrap(x), frequency)
-        else => (phase, frequency)
-      }
-  }
-
-  // Nothing that reads a register, whether to branch or to compute, begins before it's ready.
-  claim if succeeds {
-    began = @now - ticks_of(prior, instruction)
-    began >= prior.ready_at[instruction.left] and began >= prior.ready_at[instruction.right]
-  }
-
-  // Nothing begins to queue an event until enough of the others have started to free a slot.
-  claim if succeeds and makes_event(instruction.op) {
-    began = @now - ticks_of(prior, instruction)
-    ticks = prior.timeline.queue.history
-    every i in 0..=ticks.size - queue_slots { ticks[i] <= began }
-  }
-
-  // It stalls no longer than it has to, and then takes exactly its own time.
-  claim if succeeds { @now == finish }
-
-  // A measurement's register is ready when the measurement ends, and no other instruction can bring
-  // that forward, except by replacing the result.
-  claim if succeeds and instruction.op is :measure and instruction.destination != 0 {
-    result is some(event) and @ready_at[instruction.destination] == event.tick + x
-  }
-
-  claim every register in 0..register_count {
-    if register != instruction.destination or not writes {
-      @registers[register] == prior.registers[register]
-        and @ready_at[register] == prior.ready_at[register]
-    }
-  }
-
-  // It computes what README.md says, which is ready at once, and goes on to the right instruction.
-  claim if succeeds and instruction.destination != 0 and computed(prior, instruction) is some(n) {
-    @registers[instruction.destination] == n and @ready_at[instruction.destination] == 0
-  }
-
-  claim if succeeds {
-    @address
-      == if takes_jump(prior, instruction) { instruction.immediate } else { prior.address + 1 }
-  }
-
-  // Only `weight` changes the weight.
-  claim if succeeds {
-    @receiver.weight == if instruction.op is :set_weight { x } else { prior.receiver.weight }
-  }
-
-  // An `acquire` that succeeds adds one acquisition, for its own bin and with the weight so far.
-  // That bin is ready when it ends. Nothing else changes a bin, not even an `acquire` that fails.
+  // Sums
+  claim if succeeds { changes_weight_as_asked(prior, self, instruction) }
   claim if succeeds and instruction.op is :acquire {
-    @receiver.history.last() is some(added)
-      and @receiver.history == prior.receiver.history + [added]
-      and added.bin == prior.registers[instruction.left]
-      and added.weight == prior.receiver.weight
-      and added.end == prior.timeline.cursor + x
-      and @receiver.bins[added.bin].ready_at == added.end
+    adds_one_acquisition(prior, self, instruction)
   } else {
-    @receiver.history == prior.receiver.history and @receiver.bins == prior.receiver.bins
+    keeps_every_bin(prior, self)
   }
 
-  claim every number in 0..receiver_bins {
-    if number != prior.registers[instruction.left] {
-      @receiver.bins[number] == prior.receiver.bins[number]
-    }
-  }
+  claim keeps_other_bins(prior, self, instruction)
+  claim if succeeds and instruction.op is :total { reads_finished_sum(prior, self, instruction) }
 
-  // A `total` gives the exact sum of its bin's acquisitions, and doesn't begin until they end.
-  claim if succeeds and instruction.op is :total and instruction.destination != 0 {
-    @registers[instruction.destination] == weighted_sum(prior.receiver.history, x)
-  }
+  // The processor
+  claim if succeeds { @now == finish_of(prior, instruction) }
+  claim if succeeds { computes_as_asked(prior, self, instruction) }
+  claim @address == if succeeds { next_address(prior, instruction) } else { prior.address }
 
-  claim if succeeds and instruction.op is :total {
-    every each in prior.receiver.history {
-      if each.bin == x { each.end <= @now - 1 }
-    }
-  }
-
-  // It's called late exactly when its event, with no needless stall, would miss its tick.
-  claim (fails Late)
-    == (makes_event(instruction.op)
-      and has_valid_length(instruction.op, x)
-      and has_valid_bin(prior, instruction)
-      and prior.timeline.cursor < finish < end_of_clock)
-  claim if fails Late(late) {
-    late.tick == prior.timeline.cursor and late.arrival == finish
-  }
-
-  // That refusal is the timeline's. A caller's claims name it there, since they can't read the
-  // failure of a generic function.
-  claim if fails Late(late) {
-    any Timeline.submit failed Late(refusal) { refusal == late }
-  } else {
-    Timeline.submit never failed Late(_)
-  }
-
-  // Otherwise it only fails for a bad length, a bad bin, a sum that's too wide to read, the end of
-  // the clock or a measurement's result.
-  claim (fails BadLength) == (not has_valid_length(instruction.op, x) and finish < end_of_clock)
-  claim if fails BadLength(bad) { bad.ticks == x }
-  claim (fails BadBin)
-    == (not has_valid_bin(prior, instruction)
-      and has_valid_length(instruction.op, x)
-      and finish < end_of_clock)
+  // Other stops
+  claim (fails BadLength) == stops_for_length(prior, instruction)
+  claim if fails BadLength(bad) { bad.ticks == x_of(prior, instruction) }
+  claim (fails BadBin) == stops_for_bin(prior, instruction)
   claim if fails BadBin(bad) { bad.number == bin_of(prior, instruction) }
-  claim (fails WideSum)
-    == (bin_read(prior, instruction) is some(bin)
-      and not (-(1 << 31) <= bin.sum < 1 << 31)
-      and finish < end_of_clock)
-  claim if fails WideSum(wide) { wide.number == x }
-  claim if fails OutOfTime(_) {
-    finish >= end_of_clock or prior.timeline.cursor + moved >= end_of_clock
-  }
-
+  claim (fails WideSum) == stops_for_wide_sum(prior, instruction)
+  claim if fails WideSum(wide) { wide.number == x_of(prior, instruction) }
+  claim if fails OutOfTime(_) { reaches_end_of_clock(prior, instruction) }
   claim succeeds
     or fails Late
     or fails BadLength
@@ -223,8 +117,13 @@ pub inline fn Processor.execute<E>(
     or fails OutOfTime
     or instruction.op is :measure | :acquire
 
-  // A failure leaves the address at the instruction that caused it.
-  claim if fails { @address == old @address }
+  // Being late is the timeline's refusal. A caller's claims name it there, since they can't read
+  // the failure of a generic function.
+  claim if fails Late(late) {
+    any Timeline.submit failed Late(refusal) { refusal == late }
+  } else {
+    Timeline.submit never failed Late(_)
+  }
 
   Instruction { op, destination, left, right, immediate } = instruction
 
