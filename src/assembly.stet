@@ -39,9 +39,16 @@ pub fn assemble(source: [u8]) -> List<Instruction> fails BadLine {
     fail BadLine { line_number: line_of(source, max_source_bytes), mistake: :too_many_bytes }
   }
 
-  var labels = Map<Text, Size>(), statements = List<Statement>()
+  // A label may be used before it's declared, so all the labels are found first.
   plain = with_lf_endings(source.strip_prefix(byte_order_mark) else source)
-  for index, line in plain.split('\n').list() {
+  (statements, labels) = find_statements(plain)
+  parse_statements(statements, labels)
+}
+
+// The first pass. Returns the statements, and the address of each label. Every line ends at an LF.
+fn find_statements(source: [u8]) -> (List<Statement>, Map<Text, Size>) fails BadLine {
+  var labels = Map<Text, Size>(), statements = List<Statement>()
+  for index, line in source.split('\n').list() {
     line_number = index + 1
     whole_line = line.utf8() else fail BadLine { line_number, mistake: :not_utf8 }
     var text = whole_line.cut('#').0.trim()
@@ -60,6 +67,12 @@ pub fn assemble(source: [u8]) -> List<Instruction> fails BadLine {
     statements.push(Statement { line_number, text })
   }
 
+  (statements, labels)
+}
+
+// The second pass.
+fn parse_statements(statements: [Statement], labels: Map<Text, Size>) -> List<Instruction>
+    fails BadLine {
   statements.map(statement => {
     parse_instruction(statement.text, labels, statements.size) catch mistake {
       fail BadLine { line_number: statement.line_number, mistake }
@@ -121,13 +134,25 @@ fn parse_register(word: Str) -> Register fails Mistake {
 }
 
 // Reads a register, a number, or both, as in r1+20.
-fn parse_value(word: Str, is_angle: Bool = false) -> (Register, i32) fails Mistake {
+fn parse_value(word: Str, is_angle: Bool) -> (Register, i32) fails Mistake {
   if not word.starts_with("r") { return (0, parse_number(word, is_angle)) }
-  (name, offset) = word.cut_in(signs)
+  (name, rest) = word.cut_in(signs)
   register = parse_register(name.trim())
-  digits = offset else return (register, 0)
-  sign = if word.bytes.get(name.size) == '-' { "-" } else { "" }
-  (register, parse_number(sign + digits.trim(), is_angle))
+  offset = rest else return (register, 0)
+
+  // A minus is the number's own sign, so no other can follow it, and r1-+5 is refused. A plus only
+  // joins the register to a number, which may have a sign, as in r1+-5.
+  if word.bytes.get(name.size) == '-' {
+    (register, parse_after_sign(offset.trim(), is_negative: true, is_angle: is_angle))
+  } else {
+    (register, parse_number(offset.trim(), is_angle))
+  }
+}
+
+// Reads a number that has one sign, or none.
+fn parse_number(word: Str, is_angle: Bool) -> i32 fails Mistake {
+  unsigned = word.strip_prefix("-") else word.trim_prefix("+")
+  parse_after_sign(unsigned, is_negative: word.starts_with("-"), is_angle: is_angle)
 }
 
 // Returns the lowest and highest numbers that are allowed, and the mistake that names them. A
@@ -140,14 +165,13 @@ table range_of(is_angle: Bool, is_hex: Bool) -> (Int, Int, Mistake) {
   true  | true  => (-0xffffffff, 0xffffffff, :hex_angle_range)
 }
 
-fn parse_number(word: Str, is_angle: Bool) -> i32 fails Mistake {
-  unsigned = word.strip_prefix("-") else word.trim_prefix("+")
+fn parse_after_sign(unsigned: Str, is_negative: Bool, is_angle: Bool) -> i32 fails Mistake {
   is_hex = unsigned.starts_with("0x")
   digits = unsigned.trim_prefix("0x")
 
   // A number that's clamped is far outside every range.
   magnitude = digits.bytes.parse_size_clamped(if is_hex { 16 } else { 10 }) else fail :bad_number
-  number = if word.starts_with("-") { -magnitude } else { magnitude }
+  number = if is_negative { -magnitude } else { magnitude }
   (lowest, highest, out_of_range) = range_of(is_angle, is_hex)
   if not (lowest <= number <= highest) { fail out_of_range }
   i32.wrap(number)

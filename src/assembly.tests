@@ -54,13 +54,16 @@ test "a source means the same whichever line endings it has" (lines: List<(Line,
 }
 
 test parse_value {
-  "7"           => (0, 7)
-  "-2147483648" => (0, -2147483648)
-  "0xc0000000"  => (0, -0x40000000)
-  "-0x40000000" => (0, -0x40000000)
-  "r15"         => (15, 0)
-  "r2+0x10"     => (2, 16)
-  "r2 - 5"      => (2, -5)
+  "7", false            => (0, 7)
+  "-2147483648", false  => (0, -2147483648)
+  "0xc0000000", false   => (0, -0x40000000)
+  "-0x40000000", false  => (0, -0x40000000)
+  "r15", false          => (15, 0)
+  "r2+0x10", false      => (2, 16)
+  "r2 - 5", false       => (2, -5)
+  "r1+-5", false        => (1, -5)
+  "r1++5", false        => (1, 5)
+  "r1-4294967295", true => (1, 1)
 }
 
 // Returns the message that a source is refused with.
@@ -149,6 +152,7 @@ test mistake_in {
   "wait 0x100000000" => :hex_range
   "wait r1+"         => :bad_number
   "wait r1--1"       => :bad_number
+  "wait r1-+5"       => :bad_number
   "set r1,"          => :bad_number
   "1st: halt"        => :bad_label
   ": halt"           => :bad_label
